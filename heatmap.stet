@@ -1,0 +1,3 @@
+// Turns grids of numbers into colored pictures with matching legends.
+
+pub module
