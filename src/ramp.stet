@@ -1,0 +1,44 @@
+// The run of shades that comes from mixing each palette color into the next.
+
+import colors { Color }
+
+// Sixteen bytes are what one vector shuffle can look up, so this is the most colors there can be.
+pub const max_colors = 16
+
+// The number of shades from one palette color up to the next.
+pub const shades_per_color = 256
+
+// A shade's place in a ramp. Its high byte picks a color, and its low byte is how much of the next
+// color is mixed in.
+pub type Level = Int where 0 <= it <= (max_colors - 1) * shades_per_color
+
+pub type Ramp { pub readonly colors: List<Color> } where 1 <= colors.size <= max_colors
+
+pub fn Ramp.of(stops: [Color]) -> Ramp? {
+  claim (result is not none) == (1 <= stops.size <= max_colors)
+
+  if 1 <= stops.size <= max_colors { Ramp { colors: stops } } else { none }
+}
+
+// The level of the last color.
+pub fn Ramp.top(self) -> Level { (@colors.size - 1) * shades_per_color }
+
+pub fn Ramp.shade(self, level: Level) -> Color {
+  require level <= @top()
+
+  if level == @top() { return @colors[@colors.size - 1] }
+  from = @colors[level / shades_per_color]
+  to = @colors[level / shades_per_color + 1]
+  weight = u8(level % shades_per_color)
+  red = mix(from.red(), to.red(), weight)
+  green = mix(from.green(), to.green(), weight)
+  blue = mix(from.blue(), to.blue(), weight)
+  colors.rgb(red, green, blue).with_alpha(mix(from.alpha(), to.alpha(), weight))
+}
+
+// Returns the byte nearest to `weight` 256ths of the way from `from` to `to`.
+fn mix(from: u8, to: u8, weight: u8) -> u8 {
+  claim min(from, to) <= result <= max(from, to)
+
+  u8((Int(from) * (shades_per_color - Int(weight)) + Int(to) * weight + 128) / shades_per_color)
+}
