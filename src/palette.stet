@@ -1,0 +1,91 @@
+// A caller's colors, and three others that mark the cells which have no place among them.
+
+import colors { Color }
+import ./ramp { Ramp }
+
+// Colors that are this far apart in Oklab, where black to white is 1, differ at a glance.
+const clear_distance = 0.15
+
+// Marks come from the 216 colors whose channels are multiples of 51. The shades between two palette
+// colors lie along a line, which meets at most 6 of those, so a ramp leaves at least 126 free.
+const candidates: List<Color> = List.filled_by(216, i => {
+  colors.rgb(u8(i / 36 * 51), u8(i / 6 % 6 * 51), u8(i % 6 * 51))
+})
+
+pub data BadPalette { size: Size }
+
+pub BadPalette is Shown {
+  fn text(self) -> Text {
+    "a palette needs from 1 to {ramp.max_colors} colors, and got {@size}"
+  }
+}
+
+pub type Palette {
+  pub readonly ramp: Ramp,
+  // The color of a cell that holds NaN.
+  pub readonly missing: Color,
+  // The colors of the cells that fall off the low end and the high end of a scale.
+  pub readonly below: Color,
+  pub readonly above: Color,
+}
+  claim @missing != @below and @missing != @above and @below != @above
+  claim every level in 0..=@ramp.top() {
+    @ramp.shade(level) != @missing and @ramp.shade(level) != @below and @ramp.shade(level) != @above
+  }
+
+// Makes a palette of 1 to 16 colors, from the lowest value's to the highest's. Missing cells are
+// gray if that stands out from them, and each end's mark resembles that end as far as it safely
+// can.
+pub fn Palette.new(stops: [Color]) -> Palette fails BadPalette {
+  claim succeeds == (1 <= stops.size <= 16)
+  claim if succeeds { result.ramp.colors == stops }
+
+  shades = Ramp.of(stops) else fail BadPalette { size: stops.size }
+  var taken = List.filled_by(shades.top() + 1, level => shades.shade(level))
+
+  // Neighboring shades look alike, so every eighth one is enough to judge what stands out.
+  var seen = List.filled_by(shades.top() / 8 + 1, i => look_of(taken[i * 8]))
+
+  missing = pick_mark(colors.rgb(153, 153, 153), edit taken, edit seen)
+  below = pick_mark(stops[0], edit taken, edit seen)
+  above = pick_mark(stops[stops.size - 1], edit taken, edit seen)
+  Palette { ramp: shades, missing, below, above }
+}
+
+// Returns the free color that's most like `wish`, among those that stand out from all that's seen.
+// If none stands out, it returns the one that comes closest to that. The color is then taken.
+fn pick_mark(wish: Color, edit taken: List<Color>, edit seen: List<Look>) -> Color {
+  claim not (old taken).has(result) and taken == old taken + [result]
+
+  wished = look_of(wish)
+  var ranked = candidates.map(color => {
+    look = look_of(color)
+    var clearance = clear_distance
+    for other in seen { clearance = min(clearance, look.distance(other)) }
+    (color, (-clearance, look.distance(wished)))
+  })
+
+  ranked.sort_by(((_, rank)) => rank)
+  for (color, _) in ranked {
+    if not taken.has(color) {
+      taken.push(color)
+      seen.push(look_of(color))
+      return color
+    }
+  }
+
+  panic("a ramp can't use up the candidates for marks")
+}
+
+// A color's place in Oklab, where distance follows what the eye sees.
+data Look { lightness: F64, a: F64, b: F64 }
+
+fn look_of(color: Color) -> Look {
+  (lightness, a, b) = color.to_oklab()
+  Look { lightness, a, b }
+}
+
+fn Look.distance(self, other: Look) -> F64 {
+  (lightness, a, b) = (@lightness - other.lightness, @a - other.a, @b - other.b)
+  (lightness * lightness + a * a + b * b).sqrt()
+}

@@ -1,0 +1,50 @@
+import ./samples
+
+fn expect_free_marks(palette: Palette) {
+  marks = [palette.missing, palette.below, palette.above]
+  expect Set.of(marks).size == 3
+  for level in 0..=palette.ramp.top() { expect not marks.has(palette.ramp.shade(level)) }
+}
+
+test "a palette of no colors, or of more than 16, is refused" {
+  size = each(0, 17)
+  expect Palette.new(List.filled(size, colors.rgb(1, 2, 3))) fails BadPalette { size }
+  expect "{BadPalette { size: 17 }}" == "a palette needs from 1 to 16 colors, and got 17"
+}
+
+test "missing cells are gray when the palette has no gray" {
+  expect samples.palette_of("navy red yellow").missing == colors.rgb(153, 153, 153)
+}
+
+test "the marks stand out from every shade of an ordinary palette, and from each other" {
+  palette = samples.palette_of(each(samples.sunset, samples.cool_to_warm, "black white", "#999"))
+  marks = [palette.missing, palette.below, palette.above].map(look_of)
+  for i, mark in marks {
+    for other in marks[..i] { expect mark.distance(other) > 0.14 }
+    for level in 0..=palette.ramp.top() {
+      expect mark.distance(look_of(palette.ramp.shade(level))) > 0.14
+    }
+  }
+}
+
+test "each end's mark is more like its own end than the other" {
+  palette = samples.palette_of(each(samples.sunset, samples.cool_to_warm, "black white"))
+  first = look_of(palette.ramp.shade(0))
+  last = look_of(palette.ramp.shade(palette.ramp.top()))
+  expect look_of(palette.below).distance(first) < look_of(palette.below).distance(last)
+  expect look_of(palette.above).distance(last) < look_of(palette.above).distance(first)
+}
+
+test "a palette that crosses the whole color cube still leaves three colors free" {
+  expect_free_marks(
+    samples.palette_of(
+      "#000 #fff #f00 #0ff #0f0 #f0f #00f #ff0 #000 #f0f #fff #0f0 #f00 #00f #0ff #ff0"
+    )
+  )
+}
+
+type Corner = u8 where it < 216
+
+test "marks are free even when the palette is made of candidates" (picks: [Corner; 16], size: u8) {
+  expect_free_marks(Palette.new(picks[..size % 16 + 1].map(pick => candidates[pick])))
+}
