@@ -1,6 +1,7 @@
 // Palettes and grids that several modules' tests share.
 
 import colors { Color }
+import random { Rng }
 import ./palette { Palette }
 
 pub fn parse_colors(names: Str) -> List<Color> {
@@ -13,3 +14,28 @@ pub fn palette_of(names: Str) -> Palette {
 
 pub const sunset = "#000004 #51127c #b73779 #fc8961 #fcfdbf"
 pub const cool_to_warm = "#2166ac #92c5de #f7f7f7 #f4a582 #b2182b"
+
+// Returns a positive number that's ordinary, of any size, or near one of F64's limits.
+pub fn any_positive(edit rng: Rng) -> F64 {
+  match rng.below(5) {
+    0 => F64.from_bits(u64(1 + rng.below(1 << rng.below(54))))
+    1 => F64.from_bits(F64.max_value().bits() - u64(rng.below(1 << rng.below(54))))
+    2 => F64.from_bits(u64(rng.between(1, Int(F64.max_value().bits()))))
+    else => F64.from_decimal(rng.between(1, 1000), rng.between(-6, 4))
+  }
+}
+
+// Returns two different positive numbers in order, which may be only a few floats apart.
+pub fn any_positive_range(edit rng: Rng) -> (F64, F64) {
+  loop {
+    a = any_positive(edit rng)
+    near = F64.from_bits(a.bits() ^ u64(rng.below(1 << rng.below(57))))
+    b = if rng.chance(0.5) { near } else { any_positive(edit rng) }
+    if a != b and b > 0.0 and b.is_finite() { return (min(a, b), max(a, b)) }
+  }
+}
+
+pub fn any_range(edit rng: Rng) -> (F64, F64) {
+  (a, b) = any_positive_range(edit rng)
+  rng.choice([(a, b), (-b, -a), (-a, b), (-b, a), (0.0, a), (-a, 0.0)]) else panic("not empty")
+}

@@ -1,0 +1,85 @@
+// Finds round numbers that span a range.
+//
+// The rounding is done in integers, on the decimal digits that a number prints as. Dividing floats
+// would take 0.3 to be a little less than three tenths, and round it down to 0.2.
+
+// More labels than this crowd a legend.
+const max_intervals = 10
+
+// Returns evenly spaced multiples of 1, 2 or 5 times a power of ten, from one that's at most `low`
+// to one that's at least `high`. An end that would round to an infinity stays as it is.
+pub fn evenly_spaced(low: F64, high: F64) -> List<F64> {
+  require low.is_finite(), high.is_finite(), low < high
+
+  // An F64 tells apart all numbers of 15 digits, down to steps of 1e-322.
+  unit = max(magnitude(max(-low, high)) - 14, -322)
+  multiples(units_under(low, unit), -units_under(-high, unit)).map(units => {
+    number = F64.from_decimal(units, unit)
+    if number.is_finite() { number } else if units < 0 { low } else { high }
+  })
+}
+
+// Like `evenly_spaced`, for a logarithmic scale. It counts 1, 2, 5, 10, 20 over a narrow range, and
+// in powers of ten over a wide one. An end that would round to 0 stays as it is too.
+pub fn log_spaced(low: F64, high: F64) -> List<F64> {
+  require 0.0 < low < high, high.is_finite()
+
+  first = rung_under(low)
+  last = rung_under(high) + Int(rung_value(rung_under(high)) < high)
+  rungs = if last - first <= max_intervals {
+    List.filled_by(last - first + 1, i => first + i)
+  } else {
+    multiples(first.floor_div(3), last.ceil_div(3)).map(power => power * 3)
+  }
+
+  var numbers = rungs.map(rung => {
+    number = rung_value(rung)
+    if number == 0.0 { low } else if number.is_finite() { number } else { high }
+  })
+
+  numbers.dedup()  // Among the very smallest floats, a number may round to the end beside it.
+  numbers
+}
+
+// The rungs are 1, 2, 5, 10, 20 and so on, in both directions, and 1 is rung 0.
+fn rung_value(rung: Int) -> F64 {
+  F64.from_decimal([1, 2, 5][rung.floor_mod(3)], rung.floor_div(3))
+}
+
+// Returns the highest rung that's at most a positive number.
+fn rung_under(number: F64) -> Int {
+  power = magnitude(number)
+  first_digit = units_under(number, power)
+  power * 3 + Int(first_digit >= 2) + Int(first_digit >= 5)
+}
+
+// Returns the multiples of the smallest round step that spans the range in few enough intervals.
+fn multiples(low: Int, high: Int) -> List<Int> {
+  for power in 0..=15 {
+    for digit in [1, 2, 5] {
+      step = digit * 10.pow(power)
+      (first, last) = (low.floor_div(step), high.ceil_div(step))
+      if last - first <= max_intervals {
+        return List.filled_by(last - first + 1, i => (first + i) * step)
+      }
+    }
+  }
+
+  panic("the ends have at most 15 digits")
+}
+
+// Returns the power of ten of a positive number's first digit.
+fn magnitude(number: F64) -> Int {
+  (digits, exponent) = number.decimal_digits() else panic("the number is finite")
+  exponent + "{digits}".size - 1
+}
+
+// Divides a number by 10^`unit`, and rounds down.
+fn units_under(number: F64, unit: Int) -> Int {
+  (digits, exponent) = number.decimal_digits() else panic("the number is finite")
+  if digits == 0 { return 0 }
+  if exponent >= unit { return digits * 10.pow(exponent - unit) }
+
+  // There are at most 17 digits, so dividing by more than 10^17 would give the same answer.
+  digits.floor_div(10.pow(min(unit - exponent, 17)))
+}
