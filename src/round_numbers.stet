@@ -7,20 +7,19 @@
 const max_intervals = 10
 
 // Returns evenly spaced multiples of 1, 2 or 5 times a power of ten, from one that's at most `low`
-// to one that's at least `high`. An end that would round to an infinity stays as it is.
+// to one that's at least `high`. An end that would overflow stops at the largest float.
 pub fn evenly_spaced(low: F64, high: F64) -> List<F64> {
   require low.is_finite(), high.is_finite(), low < high
 
   // An F64 tells apart all numbers of 15 digits, down to steps of 1e-322.
   unit = max(magnitude(max(-low, high)) - 14, -322)
   multiples(units_under(low, unit), -units_under(-high, unit)).map(units => {
-    number = F64.from_decimal(units, unit)
-    if number.is_finite() { number } else if units < 0 { low } else { high }
+    F64.from_decimal(units, unit).clamp(-F64.max_value(), F64.max_value())
   })
 }
 
 // Like `evenly_spaced`, for a logarithmic scale. It counts 1, 2, 5, 10, 20 over a narrow range, and
-// in powers of ten over a wide one. An end that would round to 0 stays as it is too.
+// in powers of ten over a wide one. An end that would be 0 stops at the smallest float.
 pub fn log_spaced(low: F64, high: F64) -> List<F64> {
   require 0.0 < low < high, high.is_finite()
 
@@ -32,13 +31,7 @@ pub fn log_spaced(low: F64, high: F64) -> List<F64> {
     multiples(first.floor_div(3), last.ceil_div(3)).map(power => power * 3)
   }
 
-  var numbers = rungs.map(rung => {
-    number = rung_value(rung)
-    if number == 0.0 { low } else if number.is_finite() { number } else { high }
-  })
-
-  numbers.dedup()  // Among the very smallest floats, a number may round to the end beside it.
-  numbers
+  rungs.map(rung => rung_value(rung).clamp(5e-324, F64.max_value()))
 }
 
 // The rungs are 1, 2, 5, 10, 20 and so on, in both directions, and 1 is rung 0.

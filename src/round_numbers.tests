@@ -13,7 +13,7 @@ test even {
   -1e-300, 2.4            => "-0.5 0 0.5 1 1.5 2 2.5"
   1.0, 1.0000000000000002 => "1 1.00000000000001"
   0.0, 5e-324             => "0 1e-322"
-  1.45e308, 1.79e308      => "1.45e+308 1.5e+308 1.55e+308 1.6e+308 1.65e+308 1.7e+308 1.75e+308 1.79e+308"
+  1.45e308, 1.79e308      => "1.45e+308 1.5e+308 1.55e+308 1.6e+308 1.65e+308 1.7e+308 1.75e+308 1.7976931348623157e+308"
 }
 
 test logs {
@@ -22,7 +22,7 @@ test logs {
   0.001, 1000.0   => "0.001 0.01 0.1 1 10 100 1000"
   3.0, 2e9        => "1 10 100 1000 10000 100000 1000000 10000000 100000000 1000000000 10000000000"
   0.03, 2e9       => "0.01 1 100 10000 1000000 100000000 10000000000"
-  5e-324, 1.7e308 => "5e-324 1e-300 1e-200 1e-100 1 1e+100 1e+200 1e+300 1.7e+308"
+  5e-324, 1.7e308 => "5e-324 1e-300 1e-200 1e-100 1 1e+100 1e+200 1e+300 1.7976931348623157e+308"
 }
 
 fn expect_to_span(numbers: [F64], low: F64, high: F64) {
@@ -65,7 +65,7 @@ test "log spaced numbers span any positive range, and are round" (seed: u32) {
     numbers = log_spaced(low, high)
     expect_to_span(numbers, low, high)
     for number in numbers {
-      expect number > 0.0 and (digits_of(number) is 1 | 2 | 5 or number == low or number == high)
+      expect number > 0.0 and (digits_of(number) is 1 | 2 | 5 or number == F64.max_value())
     }
   }
 }

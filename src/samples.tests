@@ -3,6 +3,7 @@
 import colors { Color }
 import random { Rng }
 import ./palette { Palette }
+import ./scale { Kind, Scale }
 
 pub fn parse_colors(names: Str) -> List<Color> {
   names.words().map(name => colors.parse(name) else panic("a color"))
@@ -38,4 +39,35 @@ pub fn any_positive_range(edit rng: Rng) -> (F64, F64) {
 pub fn any_range(edit rng: Rng) -> (F64, F64) {
   (a, b) = any_positive_range(edit rng)
   rng.choice([(a, b), (-b, -a), (-a, b), (-b, a), (0.0, a), (-a, 0.0)]) else panic("not empty")
+}
+
+pub fn any_scale(edit rng: Rng) -> Scale {
+  kind = Kind.all[rng.below(3)]
+  (low, high) = if kind is :logarithmic {
+    any_positive_range(edit rng)
+  } else {
+    any_range(edit rng)
+  }
+
+  Scale.covering(kind, low, high) catch _ { panic("a valid range") }
+}
+
+pub fn any_inside(scale: Scale, edit rng: Rng) -> F64 {
+  t = rng.float()
+  value = if scale.kind is :logarithmic {
+    (scale.low.ln() * (1.0 - t) + scale.high.ln() * t).exp()
+  } else {
+    scale.low * (1.0 - t) + scale.high * t
+  }
+
+  value.clamp(scale.low, scale.high)
+}
+
+// How far along a scale a value is, from 0 to 1. It's the textbook formula, and shares no code with
+// the package.
+pub fn fraction(scale: Scale, value: F64) -> F64 {
+  (low, high) = (scale.low, scale.high)
+  if scale.kind is :logarithmic { return (value.ln() - low.ln()) / (high.ln() - low.ln()) }
+  if (high - low).is_finite() { return (value - low) / (high - low) }
+  (value / 2.0 - low / 2.0) / (high / 2.0 - low / 2.0)
 }
