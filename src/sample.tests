@@ -1,0 +1,47 @@
+const nan = F64.nan()
+
+test "a small grid's sample is all of its finite values" {
+  expect take_from([3.0, nan, -1.0, F64.infinity(), 2.0])
+    == Sample { background: none, values: [-1.0, 2.0, 3.0] }
+  expect take_from(List.filled_by(4096, i => i)).values == List.filled_by(4096, i => F64(i))
+  expect take_from(List<F64>()) == Sample { background: none, values: [] }
+}
+
+test "a large grid's sample reaches from its start to its end" {
+  size = each(4097, 8191, 100_000)
+  values = take_from(List.filled_by(size, i => i)).values
+  expect values.size == 4096 and values[0] < 25.0 and values[4095] >= F64(size - 25)
+}
+
+test "a sample sees every column, even when the stride is the grid's width" {
+  values = take_from(List.filled_by(32 * 4096, i => i % 32)).values
+  expect every_count_is_near(values, 32, 128)
+}
+
+fn every_count_is_near(values: [F64], kinds: Size, expected: Int) -> Bool {
+  List
+    .filled_by(kinds, kind => values.count(value => value == F64(kind)))
+    .all(count => expected * 2 / 3 < count < expected * 3 / 2)
+}
+
+test "the few values of a grid that's nearly all missing are found" {
+  var cells = List.filled(100_000, nan)
+  (cells[17], cells[99_999]) = (5.0, 4.0)
+  expect take_from(cells) == Sample { background: none, values: [4.0, 5.0] }
+}
+
+test "the few values on a background are found" {
+  var cells = List.filled_by(100_000, i => if i % 2 == 0 { 0.0 } else { -0.0 })
+  (cells[17], cells[500], cells[99_999]) = (5.0, nan, 4.0)
+  expect take_from(cells) == Sample { background: 0.0, values: [4.0, 5.0] }
+}
+
+test "a value is the background only if more than half of the cells have it" {
+  expect take_from([7, 7, 1, 9]).background is none
+  expect take_from([7, 7, 1, 9, 7]) == Sample { background: 7.0, values: [1.0, 9.0] }
+}
+
+test "a search that finds more than it can keep doesn't favor the grid's start" {
+  values = search(List.filled_by(40_000, i => i / 10_000), none)
+  expect values.size == 4096 and every_count_is_near(values, 4, 1024)
+}
