@@ -71,3 +71,31 @@ pub fn fraction(scale: Scale, value: F64) -> F64 {
   if (high - low).is_finite() { return (value - low) / (high - low) }
   (value / 2.0 - low / 2.0) / (high / 2.0 - low / 2.0)
 }
+
+// Returns cells from one scale, with anything from none to nearly all of them replaced by odd ones.
+pub fn any_cells(size: Size, edit rng: Rng) -> List<F64> {
+  cells_for(any_scale(edit rng), size, edit rng)
+}
+
+pub fn cells_for(scale: Scale, size: Size, edit rng: Rng) -> List<F64> {
+  infinity = F64.infinity()
+  odd = [
+    F64.nan(),
+    0.0,
+    -0.0,
+    infinity,
+    -infinity,
+    any_positive(edit rng),
+    -any_positive(edit rng),
+    scale.low,
+    scale.high,
+    scale.low.nextafter(-infinity),
+    scale.high.nextafter(infinity),
+  ]
+
+  picked = rng.sample(odd, 1 + rng.below(odd.size))
+  odd_share = [0.0, 0.01, 0.3, 0.98][rng.below(4)]
+  List.filled_by(size, _ => {
+    if rng.chance(odd_share) { picked[rng.below(picked.size)] } else { any_inside(scale, edit rng) }
+  })
+}

@@ -1,0 +1,81 @@
+import random
+import ./samples
+
+const nan = F64.nan()
+const infinity = F64.infinity()
+
+fn chosen<N: Number>(cells: [N]) -> Text {
+  scale = choose_scale(cells)
+  "{scale.kind.name} {scale.low} {scale.high}"
+}
+
+// Values spread evenly by ratio, from 1 to just under a million.
+fn by_ratio(size: Size) -> List<F64> {
+  List.filled_by(size, i => F64(10).pow(6.0 * F64(i) / F64(size)))
+}
+
+test "evenly spread values get a straight scale, however near zero they start" {
+  expect chosen(List.filled_by(20_000, i => 1e-6 + F64(i) / 201.0)) == "straight 0 100"
+  expect chosen([1003, 1011, 1027]) == "straight 1000 1030"
+  expect chosen([-3.0, -20.0, -48.0]) == "straight -50 0"
+}
+
+test "values of many sizes get a logarithmic scale" {
+  expect chosen(by_ratio(20_000)) == "logarithmic 1 1000000"
+  expect chosen([1.0, nan, 10.0, 100.0, infinity]) == "logarithmic 1 100"
+  expect chosen([u16(1), 2, 3, 99]) == "straight 0 100"
+  expect chosen([1, 12, 100]) == "straight 0 100"
+}
+
+test "values on both sides of zero get a two-sided scale, unless one side is slight" {
+  expect chosen([-3.2, 0.5, 4.4]) == "two_sided -5 5"
+  expect chosen([F32(-10), 40]) == "two_sided -40 40"
+  expect chosen([-9, 40]) == "straight -10 40"
+  expect chosen([-40, 9]) == "straight -40 10"
+}
+
+test "one zero or negative cell rules out a logarithmic scale, wherever it is" {
+  var cells = by_ratio(50_003)
+  cells[each(0, 31_337, 50_002)] = each(0.0, -0.0, -5e-324, -1.0, -infinity)
+  expect choose_scale(cells).kind == :straight
+}
+
+test "far outliers don't stretch the scale, but a near peak does" {
+  var cells = List.filled_by(1000, i => F64(i % 50))
+  (cells[3], cells[4]) = (1e9, -1e9)
+  expect chosen(cells) == "straight 0 50"
+  cells[5] = 88.0
+  expect chosen(cells) == "straight 0 90"
+
+  cells = by_ratio(1000)
+  (cells[3], cells[4]) = (1e30, 1e-30)
+  expect chosen(cells) == "logarithmic 1 1000000"
+}
+
+test "a few values on a background set the scale" {
+  var cells = List.filled(100_000, 0.0)
+  (cells[12], cells[77_777]) = (340.0, 12.0)
+  expect chosen(cells) == "straight 0 350"
+}
+
+test "a grid with one value, or none, gets a scale from zero" {
+  expect chosen([7.0, 7.0, nan]) == "straight 0 7"
+  expect chosen([-250]) == "straight -250 0"
+  expect chosen([0.0, -0.0]) == "straight 0 1"
+  expect chosen([nan, infinity, -infinity]) == "straight 0 1"
+  expect chosen(List<F64>()) == "straight 0 1"
+}
+
+test "a grid of under 100 cells has all its finite values on its scale" (seed: u32) {
+  var rng = random.new(seed)
+  cells = samples.any_cells(rng.below(100), edit rng)
+  scale = choose_scale(cells)
+  expect cells.all(cell => not cell.is_finite() or scale.low <= cell <= scale.high)
+}
+
+test "at most a fiftieth of a fully sampled grid's finite values fall off" (seed: u32) {
+  var rng = random.new(seed)
+  cells = samples.any_cells(rng.below(2000), edit rng).filter(cell => cell.is_finite())
+  scale = choose_scale(cells)
+  expect cells.count(cell => cell < scale.low or cell > scale.high) * 50 <= cells.size
+}
