@@ -20,15 +20,15 @@ pub fn Ramp.of(stops: [Color]) -> Ramp? {
   if 1 <= stops.size <= max_colors { Ramp { colors: stops } } else { none }
 }
 
-// The level of the last color.
-pub fn Ramp.top(self) -> Level { (@colors.size - 1) * shades_per_color }
+// The level of the last color. A lone color runs into itself, so that a legend still has a length.
+pub fn Ramp.top(self) -> Level { max(@colors.size - 1, 1) * shades_per_color }
+
+// Returns the color at an index. The last one goes on forever.
+pub fn Ramp.color(self, index: Size) -> Color { @colors[min(index, @colors.size - 1)] }
 
 pub fn Ramp.shade(self, level: Level) -> Color {
-  require level <= @top()
-
-  if level == @top() { return @colors[@colors.size - 1] }
-  from = @colors[level / shades_per_color]
-  to = @colors[level / shades_per_color + 1]
+  from = @color(level / shades_per_color)
+  to = @color(level / shades_per_color + 1)
   weight = u8(level % shades_per_color)
   red = mix(from.red(), to.red(), weight)
   green = mix(from.green(), to.green(), weight)

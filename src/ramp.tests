@@ -9,7 +9,7 @@ test "each palette color appears unchanged, evenly spaced" {
   stops = List.filled_by(each(1..=16), i => colors.rgb(u8(i * 17), u8(255 - i), u8(i % 2 * 255)))
   ramp = ramp_of(stops)
   for i, stop in stops { expect ramp.shade(i * 256) == stop }
-  expect ramp.top() == (stops.size - 1) * 256
+  expect ramp.top() == max(stops.size - 1, 1) * 256 and ramp.shade(ramp.top()) == stops.last()
 }
 
 test "a shade is a mix of its two nearest colors, in all four channels" {

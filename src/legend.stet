@@ -1,0 +1,63 @@
+// A legend says which color stands for which value.
+
+import colors { Color }
+import ./labels
+import ./palette { Palette }
+import ./ruler { Ruler }
+import ./scale { Scale }
+
+// How far along a legend's bar something is, from 0 at the low end to 1 at the high end.
+pub type Position = F64 where 0.0 <= it <= 1.0
+
+// A round number, and where it stands on the bar.
+pub data Tick { value: F64, label: Text, position: Position, color: Color }
+
+pub type Legend {
+  pub readonly scale: Scale,
+  pub readonly palette: Palette,
+  // From the low end to the high end, which both have one.
+  pub readonly ticks: List<Tick>,
+  ruler: Ruler,
+}
+  claim @ruler.top == @palette.ramp.top()
+  claim @ruler.low == @scale.low and @ruler.high == @scale.high
+  claim every tick in @ticks { tick.color == color_for(tick.value, @ruler, @palette) }
+
+pub fn Legend.new(scale: Scale, palette: Palette) -> Legend {
+  claim identical(result.scale, scale) and identical(result.palette, palette)
+
+  top = palette.ramp.top()
+  measure = Ruler.new(scale, top)
+  texts = labels.for_numbers(scale.numbers)
+  var ticks = List<Tick>()
+  for i, value in scale.numbers {
+    :inside(level) = measure.place(value) else panic("a scale's numbers are inside it")
+    color = palette.ramp.shade(level)
+    ticks.push(Tick { value, label: texts[i], position: F64(level) / F64(top), color })
+  }
+
+  Legend { scale, palette, ticks, ruler: measure }
+}
+
+// Returns the color of every cell that holds this value.
+pub fn Legend.color_of(self, value: F64) -> Color {
+  claim (result == @palette.missing) == value.is_nan()
+  claim (result == @palette.below) == (value < @scale.low)
+  claim (result == @palette.above) == (value > @scale.high)
+
+  color_for(value, @ruler, @palette)
+}
+
+// Returns the bar's color at a position, for a caller who draws the legend.
+pub fn Legend.color_at(self, position: Position) -> Color {
+  @palette.ramp.shade((position * F64(@ruler.top)).round().to_int() else panic("it's finite"))
+}
+
+fn color_for(value: F64, measure: Ruler, palette: Palette) -> Color {
+  match measure.place(value) {
+    :missing => palette.missing
+    :below => palette.below
+    :above => palette.above
+    :inside(level) => palette.ramp.shade(level)
+  }
+}
