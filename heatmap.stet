@@ -1,3 +1,62 @@
 // Turns grids of numbers into colored pictures with matching legends.
+//
+// A grid is a slice of any kind of number, row after row. A missing cell holds NaN.
 
 pub module
+
+import ./src/choice
+import ./src/legend
+import ./src/paint
+import ./src/palette
+import ./src/picture
+import ./src/scale
+
+pub type Palette = palette.Palette
+pub type BadPalette = palette.BadPalette
+pub type Scale = scale.Scale
+pub type Kind = scale.Kind
+pub type BadRange = scale.BadRange
+pub type Legend = legend.Legend
+pub type Tick = legend.Tick
+pub type Position = legend.Position
+pub type Picture = picture.Picture
+pub type Counts = paint.Counts
+
+// The picture has one pixel for each cell.
+pub data Heatmap { picture: Picture, legend: Legend, counts: Counts }
+
+pub data BadShape { width: Int, height: Int, cells: Size }
+
+pub BadShape is Shown {
+  fn text(self) -> Text { "{@cells} cells don't make a grid of {@width} by {@height}" }
+}
+
+// Colors a grid. It chooses a scale unless it's given one, as it should be when several pictures
+// have to share a legend.
+pub fn colorize<N: Number>(
+  cells: [N],
+  width: Int,
+  height: Int,
+  palette: Palette,
+  scale: Scale? = none,
+) -> Heatmap fails BadShape {
+  claim succeeds == (width >= 0 and height >= 0 and width * height == cells.size)
+
+  if width < 0 or height < 0 or width.checked_mul(height) != cells.size {
+    fail BadShape { width, height, cells: cells.size }
+  }
+
+  used = scale else choose_scale(cells)
+  var rgba = List.filled(cells.size * 4, u8(0))
+  counts = paint.paint(cells, used, palette, edit rgba)
+  Heatmap { picture: Picture { width, height, rgba }, legend: Legend.new(used, palette), counts }
+}
+
+// Returns the scale that `colorize` would choose for these cells.
+pub fn choose_scale<N: Number>(cells: [N]) -> Scale {
+  claim if result.kind is :logarithmic {
+    every cell in cells { not F64(cell) <= 0.0 }
+  }
+
+  choice.choose_scale(cells)
+}

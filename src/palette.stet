@@ -21,7 +21,7 @@ pub BadPalette is Shown {
 }
 
 pub type Palette {
-  pub readonly ramp: Ramp,
+  internal readonly ramp: Ramp,
   // The color of a cell that holds NaN.
   pub readonly missing: Color,
   // The colors of the cells that fall off the low end and the high end of a scale.

@@ -1,0 +1,47 @@
+import colors
+import random
+import ./src/samples
+
+const nan = F64.nan()
+const grays = samples.palette_of("black white")
+const sunset = samples.palette_of(samples.sunset)
+
+test "a grid becomes a picture of RGBA bytes, row after row" {
+  map = colorize([0, 25, 50, 75, 100, 0], 3, 2, samples.palette_of("#000 #ff800040"))
+  expect (map.picture.width, map.picture.height) == (3, 2)
+  expect map.picture.rgba[..12] == [0, 0, 0, 255, 64, 32, 0, 207, 128, 64, 0, 160]
+  expect map.picture.pixel(1, 1) == colors.rgb(255, 128, 0).with_alpha(64)
+  expect map.legend.scale.high == 100.0 and map.counts == Counts {}
+}
+
+test "missing and out-of-range cells are marked and counted" {
+  cells = [nan, -0.1, 0.0, 10.0, 10.1, F64.infinity(), nan, nan]
+  map = colorize(cells, 4, 2, grays, Scale.covering(:straight, 0.0, 10.0))
+  expect map.counts == Counts { below: 1, above: 2, missing: 3 }
+  expect map.picture.pixel(0, 0) == grays.missing and map.picture.pixel(1, 0) == grays.below
+  expect map.picture.pixel(0, 1) == grays.above and map.picture.pixel(1, 1) == grays.above
+}
+
+test "a grid whose shape doesn't match its cells is refused" {
+  (width, height) = each((2, 2), (7, 1), (0, 6), (-2, -3), (Int.max_value(), 6))
+  expect colorize([1, 2, 3, 4, 5, 6], width, height, grays) fails BadShape { cells: 6, .. }
+  expect "{BadShape { width: 2, height: 2, cells: 6 }}" == "6 cells don't make a grid of 2 by 2"
+}
+
+test "an empty grid makes an empty picture" {
+  (width, height) = each((0, 0), (5, 0), (0, 5), (0, Int.max_value()))
+  map = colorize(List<F64>(), width, height, grays)
+  expect map.picture.rgba.is_empty() and map.counts == Counts {}
+}
+
+test "every cell agrees with the legend, and the counts with the picture" (seed: u32) {
+  var rng = random.new(seed)
+  (width, height) = (rng.below(40), rng.below(10))
+  cells = samples.any_cells(width * height, edit rng)
+  map = colorize(cells, width, height, sunset)
+  pixels = List.filled_by(cells.size, i => map.picture.pixel(i % width, i / width))
+  expect pixels == cells.map(cell => map.legend.color_of(cell))
+  expect map.counts.below == pixels.count(pixel => pixel == sunset.below)
+  expect map.counts.above == pixels.count(pixel => pixel == sunset.above)
+  expect map.counts.missing == pixels.count(pixel => pixel == sunset.missing)
+}
