@@ -74,10 +74,12 @@ const fraction_bits = 18
 const octave: i32 = 1 << fraction_bits
 
 // A positive float's exponent, followed by the first bits of its fraction.
-pub type Head = i32 where 0 <= it < (4096 + 64) * octave
+pub type Head = i32 where 0 <= it <= max_head
+
+pub const max_head = (4096 + 64) * octave - 1
 
 // A logarithm to base 2, times `octave`, plus a constant that cancels out when two are subtracted.
-type Logarithm = i32 where 0 <= it < (4096 + 65) * octave
+type Logarithm = i32 where 0 <= it <= max_head + octave
 
 pub inline fn head_of(value: F64) -> Head {
   // The smallest floats have no exponent of their own until they're multiplied by 2^64.

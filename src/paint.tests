@@ -1,0 +1,63 @@
+import random
+import ./samples
+import ./scale { Kind }
+
+// One palette of each size, in random colors that aren't all opaque.
+const palettes = List.filled_by(16, i => {
+  var rng = random.new(i)
+  stops = List.filled_by(i + 1, _ => {
+    bytes = rng.bytes(4)
+    colors.rgb(bytes[0], bytes[1], bytes[2]).with_alpha(bytes[3])
+  })
+
+  Palette.new(stops) catch _ { panic("1 to 16 colors") }
+})
+
+fn expect_plain_answer<N: Number>(cells: [N], scale: Scale, palette: Palette) {
+  // The buffers start out different, so a byte that isn't written shows up.
+  var fast = List.filled(cells.size * 4, u8(0)), plain = List.filled(cells.size * 4, u8(0xff))
+  expect paint(cells, scale, palette, edit fast) == plain_paint(cells, scale, palette, edit plain)
+  expect fast == plain
+}
+
+test "vector code gives the plain answer on any scale" (seed: u32) {
+  var rng = random.new(seed)
+  scale = samples.any_scale(edit rng)
+  cells = samples.cells_for(scale, rng.below(200), edit rng)
+  expect_plain_answer(cells, scale, palettes[rng.below(16)])
+}
+
+test "vector code gives the plain answer around the ends of a row and a batch" {
+  var rng = random.new(1)
+  scale = Scale.covering(each(Kind.all), 0.5, 700.0)
+  size = each(0, lanes, batch_size, 2 * batch_size + lanes) + each(0, 1, lanes - 1)
+  expect_plain_answer(samples.cells_for(scale, size, edit rng), scale, palettes[15])
+}
+
+test "vector code gives the plain answer for every level of every size of palette" {
+  cells = List.filled_by(4003, i => i - 1)
+  expect_plain_answer(cells, Scale.covering(:straight, 0.0, 4000.0), palettes[each(0..16)])
+}
+
+test "vector code gives the plain answer for other kinds of number" {
+  scale = Scale.covering(each(Kind.all), 2.0, 200.0)
+  expect_plain_answer(List.filled_by(256, i => u8(i)), scale, palettes[4])
+  expect_plain_answer(List.filled_by(99, i => i32(i * 7 - 300)), scale, palettes[4])
+  expect_plain_answer(List.filled_by(99, i => F32(i * 7 - 300).sqrt()), scale, palettes[4])
+}
+
+test "a whole batch of one mark is counted" {
+  var rgba = List.filled(5000 * 4, u8(0))
+  scale = Scale.covering(each(Kind.all), 1.0, 2.0)
+  expect paint(List.filled(5000, F64.nan()), scale, palettes[1], edit rgba)
+    == Counts { missing: 5000 }
+}
+
+test "equal values get identical colors in every lane" {
+  scale = Scale.covering(each(Kind.all), 0.001, 7.0)
+  (a, b) = each((0.0, -0.0), (0.1, 0.1), (F64.nan(), F64.from_bits(0xfff0_0000_0000_0001)))
+  cells = List.filled_by(batch_size + lanes + 7, i => if i % 3 == 0 { a } else { b })
+  var rgba = List.filled(cells.size * 4, u8(0))
+  _ = paint(cells, scale, palettes[15], edit rgba)
+  expect rgba.chunks(4).all(pixel => pixel == rgba[..4])
+}
