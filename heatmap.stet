@@ -4,9 +4,10 @@
 
 pub module
 
+import parallel
 import ./src/choice
 import ./src/legend
-import ./src/paint
+import ./src/paint as painting
 import ./src/palette
 import ./src/picture
 import ./src/scale
@@ -20,7 +21,7 @@ pub type Legend = legend.Legend
 pub type Tick = legend.Tick
 pub type Position = legend.Position
 pub type Picture = picture.Picture
-pub type Counts = paint.Counts
+pub type Counts = painting.Counts
 
 // The picture has one pixel for each cell.
 pub data Heatmap { picture: Picture, legend: Legend, counts: Counts }
@@ -48,7 +49,7 @@ pub fn colorize<N: Number>(
 
   used = scale else choose_scale(cells)
   var rgba = List.filled(cells.size * 4, u8(0))
-  counts = paint.paint(cells, used, palette, edit rgba)
+  counts = paint_on_all_cores(cells, used, palette, edit rgba)
   Heatmap { picture: Picture { width, height, rgba }, legend: Legend.new(used, palette), counts }
 }
 
@@ -59,4 +60,40 @@ pub fn choose_scale<N: Number>(cells: [N]) -> Scale {
   }
 
   choice.choose_scale(cells)
+}
+
+// Writes each cell's color to four bytes of `rgba`, on this thread and without allocating. Use it
+// to draw a new frame, or a few rows that have changed, into a picture that you already have.
+pub fn paint<N: Number>(cells: [N], scale: Scale, palette: Palette, edit rgba: [u8]) -> Counts {
+  require rgba.size == cells.size * 4
+
+  claim never allocates
+
+  painting.paint(cells, scale, palette, edit rgba)
+}
+
+// A band is a few tenths of a millisecond's work, which is enough to be worth a thread.
+const band_size = 1 << 18
+
+fn paint_on_all_cores<N: Number>(
+  cells: [N],
+  scale: Scale,
+  palette: Palette,
+  edit rgba: [u8],
+) -> Counts {
+  require rgba.size == cells.size * 4
+
+  var bands = List.filled(cells.size.ceil_div(band_size), Counts {})
+  parallel.each_index(bands.size, i => {
+    bands[i] = paint(
+      cells.chunk_up_to(i, band_size),
+      scale,
+      palette,
+      edit rgba.chunk_up_to(i, band_size * 4),
+    )
+  })
+
+  var counts = Counts {}
+  for band in bands { counts = counts.plus(band) }
+  counts
 }

@@ -45,3 +45,24 @@ test "every cell agrees with the legend, and the counts with the picture" (seed:
   expect map.counts.above == pixels.count(pixel => pixel == sunset.above)
   expect map.counts.missing == pixels.count(pixel => pixel == sunset.missing)
 }
+
+test "a grid of several bands is painted and counted as one" {
+  set_time_limit(120s)
+  size = 2 * band_size + 77
+  cells = List.filled_by(size, i => if i % 1000 == 999 { nan } else { F64(i % 1000) })
+  scale = Scale.covering(:straight, 100.0, 900.0)
+  map = colorize(cells, size, 1, sunset, scale)
+  expect map.counts == Counts { below: 524 * 100 + 100, above: 524 * 98, missing: 524 }
+
+  var rgba = List.filled(size * 4, u8(0))
+  expect paint(cells, scale, sunset, edit rgba) == map.counts
+  expect rgba == map.picture.rgba
+}
+
+test "some rows of a picture can be painted again" {
+  var map = colorize([0.0, 10.0, 5.0, 5.0], 2, 2, grays)
+  counts = paint([nan, 11.0], map.legend.scale, grays, edit map.picture.rgba[8..])
+  expect counts == Counts { above: 1, missing: 1 }
+  expect map.picture.pixel(1, 0) == colors.rgb(255, 255, 255)
+  expect map.picture.pixel(0, 1) == grays.missing and map.picture.pixel(1, 1) == grays.above
+}

@@ -26,13 +26,19 @@ fn measure<N: Number>(name: Str, cells: [N], palette: Palette) {
     if heatmap.choose_scale(cells).high != map.legend.scale.high { panic("the choice changed") }
   })
 
+  painting = best_time(() => {
+    _ = heatmap.paint(cells, map.legend.scale, palette, edit plain)
+  })
+
+  if plain != map.picture.rgba { panic("the two pictures of {name} differ") }
+
   looping = best_time(() => {
     for i, cell in cells { plain.store_be32(i * 4, map.legend.color_of(F64(cell)).rgba) }
   })
 
   if plain != map.picture.rgba { panic("the picture of {name} doesn't match its legend") }
   Console.print(
-    "{name.pad_end(14)}{map.legend.scale.kind.name.pad_end(12)}{whole}{choosing}{looping}"
+    "{name.pad_end(14)}{map.legend.scale.kind.name.pad_end(12)}{whole}{choosing}{painting}{looping}"
   )
 }
 
@@ -41,7 +47,7 @@ fn main() {
   palette = Palette.new(List.filled_by(16, i => colors.rgb(u8(i * 17), u8(i * i), u8(255 - i * 9))))
   noise = List.filled_by(side * side, _ => if rng.chance(0.05) { F64.nan() } else { rng.normal() })
 
-  Console.print("ns per cell   scale         colorize  choosing     plain")
+  Console.print("ns per cell   scale         colorize  choosing     paint     plain")
   measure("F64", noise, palette)
   measure("F32", noise.map(x => F32(x + 9.0)), palette)
   measure("skewed F64", noise.map(x => (x * 3.0).exp()), palette)
