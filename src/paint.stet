@@ -30,7 +30,7 @@ pub fn paint<N: Number>(cells: [N], scale: Scale, palette: Palette, edit rgba: [
 
   measure = Ruler.new(scale, palette.ramp.top())
   channels = channels_of(palette)
-  var counts = Counts {}, heads = [i32(0); batch_size], all_codes = [i16(0); batch_size]
+  var counts = Counts {}, heads = [HeadOrCode(0); batch_size], all_codes = [i16(0); batch_size]
   for start in 0..cells.size by batch_size {
     batch = cells[start..min(start + batch_size, cells.size)]
     edit codes = all_codes[..batch.size]
@@ -42,7 +42,8 @@ pub fn paint<N: Number>(cells: [N], scale: Scale, palette: Palette, edit rgba: [
       }
     }
 
-    color_codes(codes, channels, edit rgba[start * 4..(start + batch.size) * 4])
+    end = start + batch.size
+    color_codes(codes, channels, edit rgba[start * 4..end * 4], cells[end..])
     counts = counts.plus(count_marks(codes))
   }
 
@@ -82,26 +83,30 @@ simd fn code_evenly<N: Number>(cells: [N], measure: Ruler, even: Even, edit code
   }
 }
 
+type HeadOrCode = i32 where missing_code <= it <= ruler.max_head
+
 // Writes each cell's head, or its code if it isn't on the scale. The logarithm can then be finished
 // in 32-bit lanes.
-simd fn find_heads<N: Number>(cells: [N], measure: Ruler, edit heads: [i32]) {
+simd fn find_heads<N: Number>(cells: [N], measure: Ruler, edit heads: [HeadOrCode]) {
   require heads.size == cells.size
 
   for i, cell in cells {
     value = F64(cell)
-    var head: i32 = ruler.head_of(value)
+
+    // Reading a NaN's bits takes a branch, which scattered missing cells would make unpredictable.
+    var head: i32 = ruler.head_of(if value > measure.low { value } else { measure.low })
     head = if value < measure.low { below_code } else { head }
     head = if value > measure.high { above_code } else { head }
     heads[i] = if value.is_nan() { missing_code } else { head }
   }
 }
 
-simd fn code_heads(heads: [i32], measure: Ruler, log: Logarithmic, edit codes: [i16]) {
+simd fn code_heads(heads: [HeadOrCode], measure: Ruler, log: Logarithmic, edit codes: [i16]) {
   require codes.size == heads.size
 
   for i, head in heads {
-    level = i32(log.measure(head.clamp(0, ruler.max_head)).to_int_clamped(0, measure.top))
-    codes[i] = i16.wrap(if head < 0 { head } else { level })
+    level = i32(log.measure(max(head, 0)).to_int_clamped(0, measure.top))
+    codes[i] = i16(if head < 0 { head } else { level })
   }
 }
 
@@ -134,11 +139,18 @@ fn channel_of(palette: Palette, byte_of: fn(Color) -> u8) -> Channel {
 // The number of cells that are colored at once, which is how many bytes an AVX2 vector holds.
 const lanes = 32
 
-simd fn color_codes(codes: [i16], channels: [Channel; 4], edit rgba: [u8]) {
+// This stage reads nothing from main memory, so it fetches the next batch's cells in the meantime.
+simd fn color_codes<N: Number>(
+  codes: [i16],
+  channels: [Channel; 4],
+  edit rgba: [u8],
+  next_cells: [N],
+) {
   require rgba.size == codes.size * 4
 
   var at: Size = 0
   while at + lanes <= codes.size {
+    for k in 0..lanes by 8 { next_cells.prefetch(at + k) }
     color_row(codes[at..at + lanes], channels, edit rgba[at * 4..(at + lanes) * 4])
     at += lanes
   }
