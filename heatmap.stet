@@ -7,6 +7,7 @@ pub module
 import parallel
 import ./src/choice
 import ./src/legend
+import ./src/legend_picture
 import ./src/paint as painting
 import ./src/palette
 import ./src/picture
@@ -18,6 +19,7 @@ pub type Scale = scale.Scale
 pub type Kind = scale.Kind
 pub type BadRange = scale.BadRange
 pub type Legend = legend.Legend
+pub type LegendStyle = legend_picture.LegendStyle
 pub type Tick = legend.Tick
 pub type Position = legend.Position
 pub type Picture = picture.Picture
@@ -60,6 +62,11 @@ pub fn choose_scale<N: Number>(cells: [N]) -> Scale {
   }
 
   choice.choose_scale(cells)
+}
+
+// Draws a legend on a transparent background. To draw your own, use its `ticks` and `color_at`.
+pub fn draw_legend(key: Legend, style: LegendStyle = LegendStyle {}) -> Picture {
+  legend_picture.draw(key, style)
 }
 
 // Writes each cell's color to four bytes of `rgba`, on this thread and without allocating. Use it

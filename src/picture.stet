@@ -13,3 +13,16 @@ pub fn Picture.pixel(self, x: Int, y: Int) -> Color {
   at = (y * @width + x) * 4
   colors.rgb(@rgba[at], @rgba[at + 1], @rgba[at + 2]).with_alpha(@rgba[at + 3])
 }
+
+// Makes a picture that's transparent all over.
+internal fn Picture.blank(width: Size, height: Size) -> Picture {
+  Picture { width, height, rgba: List.filled(width * height * 4, 0) }
+}
+
+internal fn Picture.fill(edit self, left: Int, top: Int, width: Int, height: Int, color: Color) {
+  require 0 <= left, left + width <= @width, 0 <= top, top + height <= @height
+
+  for y in top..top + height {
+    for x in left..left + width { @rgba.store_be32((y * @width + x) * 4, color.rgba) }
+  }
+}
