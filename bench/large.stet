@@ -1,0 +1,55 @@
+// Checks large grids against their legends. Other tests run vector code a lane at a time, so this
+// is the one that tries the processor's own instructions, and several threads.
+
+import colors
+import heatmap { Counts, Kind, Palette }
+import random
+
+const width = 4099
+const height = 2003
+
+fn check<N: Number>(cells: [N], kind: Kind, palette: Palette) {
+  map = heatmap.colorize(cells, width, height, palette)
+  scale = map.legend.scale
+  if scale.kind != kind {
+    panic("the scale is {scale.kind.name}, and should be {kind.name}")
+  }
+
+  var counts = Counts {}
+  for i, cell in cells {
+    value = F64(cell)
+    if map.picture.pixel(i % width, i / width) != map.legend.color_of(value) {
+      panic("cell {i}, which holds {value}, doesn't match the legend")
+    }
+
+    counts.below += Int(value < scale.low)
+    counts.above += Int(value > scale.high)
+    counts.missing += Int(value.is_nan())
+  }
+
+  if counts != map.counts { panic("the counts are {map.counts}, and should be {counts}") }
+  Console.print("{kind.name} from {scale.low} to {scale.high}: {counts}")
+}
+
+fn main() {
+  var rng = random.new(1)
+  palette = Palette.new(List.filled_by(16, _ => {
+    bytes = rng.bytes(4)
+    colors.rgb(bytes[0], bytes[1], bytes[2]).with_alpha(bytes[3])
+  }))
+
+  odd = [F64.nan(), F64.infinity(), -F64.infinity(), 0.0, -0.0, 5e-324, 1e308, -1e308]
+  noise = List.filled_by(width * height, _ => {
+    if rng.chance(0.01) { odd[rng.below(odd.size)] } else { rng.normal() }
+  })
+
+  check(noise, :two_sided, palette)
+  check(noise.map(x => F32(x + 9.0)), :straight, palette)
+  check(noise.map(x => (x * 1000.0).to_int_clamped(0, 1 << 40)), :straight, palette)
+  check(noise.map(x => u16((x * 99.0 - 400.0).to_int_clamped(0, 999))), :straight, palette)
+
+  var skewed = noise.map(x => max((x * 3.0).exp(), 5e-324))
+  check(skewed, :logarithmic, palette)
+  skewed[rng.below(skewed.size)] = 0.0
+  check(skewed, :straight, palette)
+}
