@@ -44,6 +44,9 @@ pub fn colorize<N: Number>(
   scale: Scale? = none,
 ) -> Heatmap fails BadShape {
   claim succeeds == (width >= 0 and height >= 0 and width * height == cells.size)
+  claim if succeeds and scale is none and result.legend.scale.kind is :logarithmic {
+    every cell in cells { not F64(cell) <= 0.0 }
+  }
 
   if width < 0 or height < 0 or width.checked_mul(height) != cells.size {
     fail BadShape { width, height, cells: cells.size }

@@ -48,6 +48,14 @@ pub fn Legend.color_of(self, value: F64) -> Color {
   color_for(value, @ruler, @palette)
 }
 
+pub proof fn equal_values_get_identical_colors(key: Legend, a: F64, b: F64) {
+  require a == b
+
+  claim key.color_of(a) == key.color_of(b)
+
+  ruler.equal_values_share_a_place(key.ruler, a, b)
+}
+
 // Returns the bar's color at a position, for a caller who draws the legend.
 pub fn Legend.color_at(self, position: Position) -> Color {
   @palette.ramp.shade((position * F64(@ruler.top)).round().to_int() else panic("it's finite"))

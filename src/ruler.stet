@@ -14,6 +14,7 @@ pub type Ruler {
   pub readonly top: Level,
   pub readonly spacing: Spacing,
 }
+  claim if @spacing is :logarithmic(_) { @low > 0.0 }
 
 pub type Spacing = even(Even) | logarithmic(Logarithmic)
 
@@ -57,6 +58,17 @@ pub fn Ruler.place(self, value: F64) -> Place {
     :even(even) => even.measure(value).to_int_clamped(0, @top)
     :logarithmic(log) => log.measure(head_of(value)).to_int_clamped(0, @top)
   })
+}
+
+pub proof fn equal_values_share_a_place(ruler: Ruler, a: F64, b: F64) {
+  require a == b
+
+  claim ruler.place(a) == ruler.place(b)
+
+  // The two zeros are the only equal floats that differ, and adding the half erases their sign.
+  prove a == 0.0 or identical(a, b)
+
+  if ruler.spacing is :even(even) { prove identical(even.measure(a), even.measure(b)) }
 }
 
 // Returns the value's level plus a half, so that dropping the fraction gives the nearest one.
