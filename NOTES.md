@@ -13,3 +13,18 @@
 5. The counts are exact: every cell that fell off an end is counted and marked, and no other is.
 6. A larger value is never drawn nearer the palette's start than a smaller one.
 7. The legend's numbers are round, and each label says exactly the value that it stands beside.
+
+## Other rules
+- An infinity is out of range, and isn't missing. Negative infinity rules out a logarithmic scale.
+- A cell is read as the nearest F64. So the F32 0.3, which is a little more than 0.3, falls off a scale that ends there.
+- The same grid always gets the same scale.
+- The bulk of a sample is all but its lowest and highest hundredth. An outlier is further from the bulk than the bulk is wide, by ratio on a logarithmic scale. A sample of under 100 values has none.
+- A cell that the sample didn't see may fall off an end without being an outlier.
+- If more than half of a sample's values are the same, the scale covers that value, and is otherwise chosen from the rest.
+- A grid with one value gets a straight scale from zero to that value. One with only zeros, or with no finite value, gets 0 to 1.
+- On a logarithmic scale that the caller passes in, zero and negative cells fall off the low end.
+- A legend has from 2 to 11 ticks, with one at each end. An end that no F64 can round outward stops at the largest float, or at the smallest positive one.
+- Labels are plain digits, unless one would be over 8 characters and exponents are shorter. A drawn legend leaves out a label that would overlap another, but never an end's.
+- Colors are evenly spaced, and mixed in 256 steps, channel by channel in sRGB. Alpha is mixed like the others, and the marks are opaque.
+- Missing cells get the color nearest to gray that stands out from the palette. Each end's mark is the one nearest to that end's color that stands out.
+- A grid with no cells makes an empty picture.
