@@ -1,3 +1,4 @@
+import colors
 import random
 import ./samples
 import ./scale { Kind }
@@ -47,10 +48,11 @@ test "vector code gives the plain answer for other kinds of number" {
 }
 
 test "a whole batch of one mark is counted" {
-  var rgba = List.filled(5000 * 4, u8(0))
+  size = batch_size + 5000
+  var rgba = List.filled(size * 4, u8(0))
   scale = Scale.covering(each(Kind.all), 1.0, 2.0)
-  expect paint(List.filled(5000, F64.nan()), scale, palettes[1], edit rgba)
-    == Counts { missing: 5000 }
+  expect paint(List.filled(size, F64.nan()), scale, palettes[1], edit rgba)
+    == Counts { missing: size }
 }
 
 test "equal values get identical colors in every lane" {

@@ -20,6 +20,16 @@ pub BadPalette is Shown {
   }
 }
 
+// A cell's code is its level in the ramp, or else one of the three below. A clamp turns NaN into
+// its lowest value, so `missing_code` has to be the lowest.
+pub type Code = i32 where missing_code <= it <= ramp.max_level
+
+pub const below_code = -1
+pub const above_code = -2
+pub const missing_code = -3
+
+const code_count = ramp.max_level - missing_code + 1
+
 pub type Palette {
   internal readonly ramp: Ramp,
   // The color of a cell that holds NaN.
@@ -27,7 +37,10 @@ pub type Palette {
   // The colors of the cells that fall off the low end and the high end of a scale.
   pub readonly below: Color,
   pub readonly above: Color,
-}
+  // Each code's pixel, from `missing_code` up, with red in its lowest byte. A short ramp's last
+  // color fills the rest, since vector code is quicker to clamp to a constant.
+  internal readonly pixels: List<u32>,
+} where pixels.size == code_count
   claim @missing != @below and @missing != @above and @below != @above
   claim every level in 0..=@ramp.top() {
     @ramp.shade(level) != @missing and @ramp.shade(level) != @below and @ramp.shade(level) != @above
@@ -49,7 +62,18 @@ pub fn Palette.new(stops: [Color]) -> Palette fails BadPalette {
   missing = pick_mark(colors.rgb(153, 153, 153), edit taken, edit seen)
   below = pick_mark(stops[0], edit taken, edit seen)
   above = pick_mark(stops[stops.size - 1], edit taken, edit seen)
-  Palette { ramp: shades, missing, below, above }
+  pixels = List.filled_by(code_count, i => {
+    color = match i + missing_code {
+      palette.missing_code => missing
+      palette.above_code => above
+      palette.below_code => below
+      else => shades.shade(i + missing_code)
+    }
+
+    color.rgba.swap_bytes()
+  })
+
+  Palette { ramp: shades, missing, below, above, pixels }
 }
 
 // Returns the free color that's most like `wish`, among those that stand out from all that's seen.

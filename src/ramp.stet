@@ -2,7 +2,6 @@
 
 import colors { Color }
 
-// Sixteen bytes are what one vector shuffle can look up, so this is the most colors there can be.
 pub const max_colors = 16
 
 // The number of shades from one palette color up to the next.
@@ -10,7 +9,9 @@ pub const shades_per_color = 256
 
 // A shade's place in a ramp. Its high byte picks a color, and its low byte is how much of the next
 // color is mixed in.
-pub type Level = Int where 0 <= it <= (max_colors - 1) * shades_per_color
+pub type Level = Int where 0 <= it <= max_level
+
+pub const max_level = (max_colors - 1) * shades_per_color
 
 pub type Ramp { pub readonly colors: List<Color> } where 1 <= colors.size <= max_colors
 
