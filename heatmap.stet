@@ -4,7 +4,7 @@
 
 pub module
 
-import parallel
+import ./src/grid
 import ./src/choice
 import ./src/legend
 import ./src/legend_picture
@@ -54,7 +54,7 @@ pub fn colorize<N: Number>(
 
   used = scale else choose_scale(cells)
   var rgba = List.filled(cells.size * 4, u8(0))
-  counts = paint_on_all_cores(cells, used, palette, edit rgba)
+  counts = grid.paint(cells, used, palette, edit rgba)
   Heatmap { picture: Picture { width, height, rgba }, legend: Legend.new(used, palette), counts }
 }
 
@@ -80,30 +80,4 @@ pub fn paint<N: Number>(cells: [N], scale: Scale, palette: Palette, edit rgba: [
   claim never allocates
 
   painting.paint(cells, scale, palette, edit rgba)
-}
-
-// A band is a few tenths of a millisecond's work, which is enough to be worth a thread.
-const band_size = 1 << 18
-
-fn paint_on_all_cores<N: Number>(
-  cells: [N],
-  scale: Scale,
-  palette: Palette,
-  edit rgba: [u8],
-) -> Counts {
-  require rgba.size == cells.size * 4
-
-  var bands = List.filled(cells.size.ceil_div(band_size), Counts {})
-  parallel.each_index(bands.size, i => {
-    bands[i] = paint(
-      cells.chunk_up_to(i, band_size),
-      scale,
-      palette,
-      edit rgba.chunk_up_to(i, band_size * 4),
-    )
-  })
-
-  var counts = Counts {}
-  for band in bands { counts = counts.plus(band) }
-  counts
 }

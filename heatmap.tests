@@ -46,9 +46,9 @@ test "every cell agrees with the legend, and the counts with the picture" (seed:
   expect map.counts.missing == pixels.count(pixel => pixel == sunset.missing)
 }
 
-test "a grid of several bands is painted and counted as one" {
+test "a grid of many blocks is painted and counted as one" {
   set_time_limit(120s)
-  size = 2 * band_size + 77
+  size = (1 << 19) + 77
   cells = List.filled_by(size, i => if i % 1000 == 999 { nan } else { F64(i % 1000) })
   scale = Scale.covering(:straight, 100.0, 900.0)
   map = colorize(cells, size, 1, sunset, scale)

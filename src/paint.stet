@@ -16,8 +16,8 @@ pub data Counts { below: Int = 0, above: Int = 0, missing: Int = 0 }
 // The number of cells that are colored at once.
 const lanes = 32
 
-// The lanes count their marks in 32 bits, so they're added up after this many cells.
-const batch_size = 1 << 14
+// A block is about ten microseconds' work, which is enough to hand to a thread.
+pub const block_size = 1 << 14
 
 // Reading memory takes longer than coloring does, so cells are asked for this far ahead.
 const prefetch_distance = 512
@@ -30,10 +30,10 @@ pub fn paint<N: Number>(cells: [N], scale: Scale, palette: Palette, edit rgba: [
 
   measure = Ruler.new(scale, palette.ramp.top())
   var counts = Counts {}
-  for start in 0..cells.size by batch_size {
-    end = min(start + batch_size, cells.size)
+  for start in 0..cells.size by block_size {
+    end = min(start + block_size, cells.size)
     counts =
-      counts.plus(paint_batch(cells[start..], measure, palette, edit rgba[start * 4..end * 4]))
+      counts.plus(paint_block(cells[start..end], measure, palette, edit rgba[start * 4..end * 4]))
   }
 
   counts
@@ -60,14 +60,14 @@ pub fn Counts.plus(self, other: Counts) -> Counts {
   }
 }
 
-// Fills `rgba` from the first of the cells. Any others are only prefetched.
-simd fn paint_batch<N: Number>(
+// Like `paint`, for at most one block.
+pub simd fn paint_block<N: Number>(
   cells: [N],
   measure: Ruler,
   palette: Palette,
   edit rgba: [u8],
 ) -> Counts {
-  require rgba.size % 4 == 0, rgba.size <= min(cells.size, batch_size) * 4
+  require rgba.size == cells.size * 4, cells.size <= block_size
 
   simd512.enable()
   simd.enable_gathers()
@@ -83,13 +83,12 @@ inline fn paint_by<N: Number>(
   edit rgba: [u8],
   code_of: pure fn(F64) -> Code,
 ) -> Counts {
-  require rgba.size % 4 == 0, rgba.size <= min(cells.size, batch_size) * 4
+  require rgba.size == cells.size * 4, cells.size <= block_size
 
-  size = rgba.size / 4
   pixels = palette.pixels[..]
   var below = [u32(0); lanes], above = [u32(0); lanes], missing = [u32(0); lanes]
   var at: Size = 0
-  while at + lanes <= size {
+  while at + lanes <= cells.size {
     for k in 0..lanes by 8 { cells.prefetch(at + prefetch_distance + k) }
 
     var values = [0.0; lanes], codes = [Code(0); lanes], row = [u32(0); lanes]
@@ -98,7 +97,7 @@ inline fn paint_by<N: Number>(
     for k in 0..lanes { row[k] = pixels[codes[k] - missing_code] }
     for k in 0..lanes { rgba.store_le32((at + k) * 4, row[k]) }
 
-    // A batch is too small for these to wrap, and a guard would keep them out of vectors.
+    // A block is too small for these to wrap, and a guard would keep them out of vectors.
     for k in 0..lanes {
       below[k] +%= if codes[k] == below_code { 1 } else { 0 }
     }
@@ -115,7 +114,7 @@ inline fn paint_by<N: Number>(
   }
 
   var counts = Counts { below: total(below), above: total(above), missing: total(missing) }
-  for i in at..size {
+  for i in at..cells.size {
     code = code_of(F64(cells[i]))
     rgba.store_le32(i * 4, pixels[code - missing_code])
     counts.below += Int(code == below_code)

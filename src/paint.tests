@@ -28,10 +28,10 @@ test "vector code gives the plain answer on any scale" (seed: u32) {
   expect_plain_answer(cells, scale, palettes[rng.below(16)])
 }
 
-test "vector code gives the plain answer around the ends of a row and a batch" {
+test "vector code gives the plain answer around the ends of a row and a block" {
   var rng = random.new(1)
   scale = Scale.covering(each(Kind.all), 0.5, 700.0)
-  size = each(0, lanes, batch_size, 2 * batch_size + lanes) + each(0, 1, lanes - 1)
+  size = each(0, lanes, block_size, 2 * block_size + lanes) + each(0, 1, lanes - 1)
   expect_plain_answer(samples.cells_for(scale, size, edit rng), scale, palettes[15])
 }
 
@@ -47,8 +47,8 @@ test "vector code gives the plain answer for other kinds of number" {
   expect_plain_answer(List.filled_by(99, i => F32(i * 7 - 300).sqrt()), scale, palettes[4])
 }
 
-test "a whole batch of one mark is counted" {
-  size = batch_size + 5000
+test "a whole block of one mark is counted" {
+  size = block_size + 5000
   var rgba = List.filled(size * 4, u8(0))
   scale = Scale.covering(each(Kind.all), 1.0, 2.0)
   expect paint(List.filled(size, F64.nan()), scale, palettes[1], edit rgba)
@@ -58,7 +58,7 @@ test "a whole batch of one mark is counted" {
 test "equal values get identical colors in every lane" {
   scale = Scale.covering(each(Kind.all), 0.001, 7.0)
   (a, b) = each((0.0, -0.0), (0.1, 0.1), (F64.nan(), F64.from_bits(0xfff0_0000_0000_0001)))
-  cells = List.filled_by(batch_size + lanes + 7, i => if i % 3 == 0 { a } else { b })
+  cells = List.filled_by(block_size + lanes + 7, i => if i % 3 == 0 { a } else { b })
   var rgba = List.filled(cells.size * 4, u8(0))
   _ = paint(cells, scale, palettes[15], edit rgba)
   expect rgba.chunks(4).all(pixel => pixel == rgba[..4])
