@@ -20,7 +20,7 @@ const lanes = 32
 pub const block_size = 1 << 14
 
 // Reading memory takes longer than coloring does, so cells are asked for this far ahead.
-const prefetch_distance = 512
+pub const prefetch_distance = 512
 
 // Writes each cell's color to four bytes of `rgba`.
 pub fn paint<N: Number>(cells: [N], scale: Scale, palette: Palette, edit rgba: [u8]) -> Counts {

@@ -1,6 +1,8 @@
 // Takes a sample of a grid's finite values. The same grid always gives the same sample.
 
 import random
+import ./paint { block_size }
+import ./sparse
 
 const full_size = 4096
 
@@ -15,48 +17,70 @@ pub data Sample {
 }
 
 pub fn take_from<N: Number>(cells: [N]) -> Sample {
-  var values = spread_over(cells)
-  if values.size < enough { values = search(cells, none) }
-  values.sort()
+  // A small grid's sample is all of it, so a search would find nothing more.
+  is_large = cells.size > full_size
+  var picked = spread_over(cells)
+  var values = finite_values(picked)
+  if is_large and values.size < enough {
+    picked = search(cells, none)
+    values = finite_values(picked)
+  }
 
+  values.sort()
   middle = values.get(values.size / 2) else return Sample { background: none, values }
   if values.count(value => value == middle) * 2 <= values.size {
     return Sample { background: none, values }
   }
 
   values.retain(value => value != middle)
-  if values.size < enough { values = search(cells, middle).sorted() }
+  if is_large and values.size < enough {
+    background = picked.first_where(cell => F64(cell) == middle) else panic("it was picked")
+    values = finite_values(search(cells, background)).sorted()
+  }
+
   Sample { background: middle, values }
+}
+
+fn finite_values<N: Number>(cells: [N]) -> List<F64> {
+  var values = List.filled(cells.size, 0.0), count = 0
+  for cell in cells {
+    values[count] = F64(cell)
+    count += Int(F64(cell).is_finite())
+  }
+
+  values.truncate(count)
+  values
 }
 
 // Cuts the grid into equal stretches, and reads one cell of each. The cell is picked at random,
 // since a fixed stride could land in the same column every time.
-fn spread_over<N: Number>(cells: [N]) -> List<F64> {
-  var values = List<F64>(), rng = random.new(0), start = 0
-  for i in 0..min(cells.size, full_size) {
+fn spread_over<N: Number>(cells: [N]) -> List<N> {
+  var rng = random.new(0), start = 0
+  places = List.filled_by(min(cells.size, full_size), i => {
     stretch = cells.size / full_size + Int(i < cells.size % full_size)
-    value = F64(cells[start + rng.below(stretch)])
-    if value.is_finite() { values.push(value) }
     start += stretch
-  }
+    start - stretch + rng.below(stretch)
+  })
 
-  values
+  // In a loop of their own, many of these reads can wait for memory at once.
+  places.map(place => cells[place])
 }
 
 // Reads the whole grid, for when the cells that matter are too rare to hit by chance. Each finite
 // value but the background is as likely as any other to be kept.
-fn search<N: Number>(cells: [N], background: F64?) -> List<F64> {
-  var values = List<F64>(), rng = random.new(0), found = 0
-  for cell in cells {
-    value = F64(cell)
-    if not value.is_finite() or value == background { continue }
-    found += 1
-    if found <= full_size {
-      values.push(value)
-    } else if edit values.get(rng.below(found)) is some(kept) {
-      kept = value
+fn search<N: Number>(cells: [N], background: N?) -> List<N> {
+  index = sparse.index_of(cells, background)
+  var places = List<Int>(), rng = random.new(0), found = 0
+  for i, block in index.blocks {
+    for offset in block.offsets {
+      found += 1
+      if found <= full_size {
+        places.push(i * block_size + offset)
+      } else if edit places.get(rng.below(found)) is some(kept) {
+        kept = i * block_size + offset
+      }
     }
   }
 
-  values
+  places.map(place => cells[place])
 }

@@ -1,3 +1,6 @@
+import ./plain_sample
+import ./samples
+
 const nan = F64.nan()
 
 test "a small grid's sample is all of its finite values" {
@@ -42,6 +45,28 @@ test "a value is the background only if more than half of the cells have it" {
 }
 
 test "a search that finds more than it can keep doesn't favor the grid's start" {
-  values = search(List.filled_by(40_000, i => i / 10_000), none)
+  values = finite_values(search(List.filled_by(40_000, i => i / 10_000), none))
   expect values.size == 4096 and every_count_is_near(values, 4, 1024)
+}
+
+fn expect_plain_sample<N: Number>(cells: [N]) {
+  taken = take_from(cells)
+  expect (taken.background, taken.values) == plain_sample.take_from(cells)
+}
+
+test "the sample is the one that plain loops take" (seed: u32) {
+  var rng = random.new(seed)
+  cells = samples.sparse_cells(rng.below([300, 6000, 3 * block_size][rng.below(3)]), edit rng)
+  expect_plain_sample(cells)
+  expect_plain_sample(cells.map(cell => F32(cell)))
+  expect_plain_sample(cells.map(cell => u16(cell.to_int_clamped(0, 999))))
+}
+
+test "a search that finds more than it can keep picks what a plain loop does" {
+  common = each(nan, 0.0)
+  expect_plain_sample(List.filled_by(150_001, i => if i % 23 == 0 { F64(i) } else { common }))
+}
+
+test "integers that are the same F64 as the background are part of it" {
+  expect_plain_sample(List.filled_by(9000, i => if i % 99 == 0 { i } else { (1 << 60) + i % 7 }))
 }

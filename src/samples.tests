@@ -99,3 +99,23 @@ pub fn cells_for(scale: Scale, size: Size, edit rng: Rng) -> List<F64> {
     if rng.chance(odd_share) { picked[rng.below(picked.size)] } else { any_inside(scale, edit rng) }
   })
 }
+
+// Returns cells that are mostly missing or mostly one value. The others are scattered or in
+// patches, and some grids have a patch of a second common value.
+pub fn sparse_cells(size: Size, edit rng: Rng) -> List<F64> {
+  rare = any_cells(200, edit rng)
+  commons = [F64.nan(), F64.nan(), 0.0, -0.0, F64.infinity(), rare[0]]
+  (common, other) = (commons[rng.below(commons.size)], commons[rng.below(commons.size)])
+  share = [0.0, 0.001, 0.02, 0.06, 0.3][rng.below(5)]
+  var cells =
+    List.filled_by(size, _ => if rng.chance(share) { rare[rng.below(200)] } else { common })
+  for _ in 0..rng.below(3) {
+    start = rng.below(size + 1)
+    is_rare = rng.chance(0.5)
+    for i in start..min(size, start + rng.below(if is_rare { 200 } else { size + 1 })) {
+      cells[i] = if is_rare { rare[i % 200] } else { other }
+    }
+  }
+
+  cells
+}
