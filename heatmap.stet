@@ -11,6 +11,7 @@ import ./src/legend_picture
 import ./src/paint as painting
 import ./src/palette
 import ./src/picture
+import ./src/sample
 import ./src/scale
 
 pub type Palette = palette.Palette
@@ -52,9 +53,15 @@ pub fn colorize<N: Number>(
     fail BadShape { width, height, cells: cells.size }
   }
 
-  used = scale else choose_scale(cells)
   var rgba = List.filled(cells.size * 4, u8(0))
-  counts = grid.paint(cells, used, palette, edit rgba)
+  (used, counts) = if scale is some(given) {
+    (given, grid.paint(cells, none, given, palette, edit rgba))
+  } else {
+    taken = sample.take_from(cells)
+    chosen = choice.choose_from(taken, cells)
+    (chosen, grid.paint(cells, taken.index, chosen, palette, edit rgba))
+  }
+
   Heatmap { picture: Picture { width, height, rgba }, legend: Legend.new(used, palette), counts }
 }
 

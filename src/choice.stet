@@ -9,7 +9,14 @@ pub fn choose_scale<N: Number>(cells: [N]) -> Scale {
     every cell in cells { not F64(cell) <= 0.0 }
   }
 
-  taken = sample.take_from(cells)
+  choose_from(sample.take_from(cells), cells)
+}
+
+pub fn choose_from<N: Number>(taken: Sample, cells: [N]) -> Scale {
+  claim if result.kind is :logarithmic {
+    every cell in cells { not F64(cell) <= 0.0 }
+  }
+
   bulk = bulk_of(taken)
 
   // A sample can miss a lone zero, so only a look at every cell can allow a logarithmic scale.

@@ -60,6 +60,10 @@ pub fn Counts.plus(self, other: Counts) -> Counts {
   }
 }
 
+fn Counts.times(self, factor: Size) -> Counts {
+  Counts { below: @below * factor, above: @above * factor, missing: @missing * factor }
+}
+
 // Like `paint`, for at most one block.
 pub simd fn paint_block<N: Number>(
   cells: [N],
@@ -75,6 +79,42 @@ pub simd fn paint_block<N: Number>(
     :even(even) => paint_by(cells, palette, edit rgba, value => even_code(value, measure, even))
     :logarithmic(log) => paint_by(cells, palette, edit rgba, value => log_code(value, measure, log))
   }
+}
+
+// Like `paint_block`, if every cell but those at `offsets` holds `common`. It reads only those.
+pub fn paint_sparse_block<N: Number>(
+  cells: [N],
+  common: F64,
+  offsets: [u16],
+  measure: Ruler,
+  palette: Palette,
+  edit rgba: [u8],
+) -> Counts {
+  require rgba.size == cells.size * 4, offsets.size <= cells.size
+
+  var values = [0.0; gathered_size], pixels = [u8(0); gathered_size * 4]
+  values[0] = common
+  var counts =
+    paint_block(values[..1], measure, palette, edit pixels[..4]).times(cells.size - offsets.size)
+  fill(edit rgba, pixels.load_le32(0))
+
+  for group in offsets.chunks(gathered_size) {
+    for i, offset in group { values[i] = F64(cells[offset]) }
+    counts = counts.plus(
+      paint_block(values[..group.size], measure, palette, edit pixels[..group.size * 4])
+    )
+    for i, offset in group { rgba.store_le32(Int(offset) * 4, pixels.load_le32(i * 4)) }
+  }
+
+  counts
+}
+
+// How many of a sparse block's cells are put side by side, for the vector code to color.
+const gathered_size = 512
+
+simd fn fill(edit rgba: [u8], pixel: u32) {
+  simd512.enable()
+  for i in 0..rgba.size / 4 { rgba.store_le32(i * 4, pixel) }
 }
 
 inline fn paint_by<N: Number>(

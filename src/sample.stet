@@ -2,7 +2,7 @@
 
 import random
 import ./paint { block_size }
-import ./sparse
+import ./sparse { Index }
 
 const full_size = 4096
 
@@ -14,31 +14,37 @@ pub data Sample {
   background: F64?,
   // The other values, in rising order. Kept apart, they aren't mistaken for outliers.
   values: List<F64>,
+  // If the grid had to be searched, this is what was found. Painting needn't read the rest again.
+  index: Index? = none,
 }
 
 pub fn take_from<N: Number>(cells: [N]) -> Sample {
   // A small grid's sample is all of it, so a search would find nothing more.
   is_large = cells.size > full_size
   var picked = spread_over(cells)
-  var values = finite_values(picked)
+  var values = finite_values(picked), index: Index? = none
   if is_large and values.size < enough {
-    picked = search(cells, none)
+    present = sparse.index_of(cells, none)
+    picked = draw_from(present, cells)
     values = finite_values(picked)
+    index = present
   }
 
   values.sort()
-  middle = values.get(values.size / 2) else return Sample { background: none, values }
+  middle = values.get(values.size / 2) else return Sample { background: none, values, index }
   if values.count(value => value == middle) * 2 <= values.size {
-    return Sample { background: none, values }
+    return Sample { background: none, values, index }
   }
 
   values.retain(value => value != middle)
   if is_large and values.size < enough {
     background = picked.first_where(cell => F64(cell) == middle) else panic("it was picked")
-    values = finite_values(search(cells, background)).sorted()
+    others = sparse.index_of(cells, background)
+    values = finite_values(draw_from(others, cells)).sorted()
+    if index is none { index = others }
   }
 
-  Sample { background: middle, values }
+  Sample { background: middle, values, index }
 }
 
 fn finite_values<N: Number>(cells: [N]) -> List<F64> {
@@ -66,10 +72,9 @@ fn spread_over<N: Number>(cells: [N]) -> List<N> {
   places.map(place => cells[place])
 }
 
-// Reads the whole grid, for when the cells that matter are too rare to hit by chance. Each finite
-// value but the background is as likely as any other to be kept.
-fn search<N: Number>(cells: [N], background: N?) -> List<N> {
-  index = sparse.index_of(cells, background)
+// Samples the cells that a search found, for when they're too rare to hit by chance. Each is as
+// likely as any other to be kept.
+fn draw_from<N: Number>(index: Index, cells: [N]) -> List<N> {
   var places = List<Int>(), rng = random.new(0), found = 0
   for i, block in index.blocks {
     for offset in block.offsets {

@@ -1,5 +1,6 @@
 import ./plain_sample
 import ./samples
+import ./sparse
 
 const nan = F64.nan()
 
@@ -30,13 +31,15 @@ fn every_count_is_near(values: [F64], kinds: Size, expected: Int) -> Bool {
 test "the few values of a grid that's nearly all missing are found" {
   var cells = List.filled(100_000, nan)
   (cells[17], cells[99_999]) = (5.0, 4.0)
-  expect take_from(cells) == Sample { background: none, values: [4.0, 5.0] }
+  taken = take_from(cells)
+  expect taken.background is none and taken.values == [4.0, 5.0]
 }
 
 test "the few values on a background are found" {
   var cells = List.filled_by(100_000, i => if i % 2 == 0 { 0.0 } else { -0.0 })
   (cells[17], cells[500], cells[99_999]) = (5.0, nan, 4.0)
-  expect take_from(cells) == Sample { background: 0.0, values: [4.0, 5.0] }
+  taken = take_from(cells)
+  expect taken.background == 0.0 and taken.values == [4.0, 5.0]
 }
 
 test "a value is the background only if more than half of the cells have it" {
@@ -45,7 +48,8 @@ test "a value is the background only if more than half of the cells have it" {
 }
 
 test "a search that finds more than it can keep doesn't favor the grid's start" {
-  values = finite_values(search(List.filled_by(40_000, i => i / 10_000), none))
+  cells = List.filled_by(40_000, i => i / 10_000)
+  values = finite_values(draw_from(sparse.index_of(cells, none), cells))
   expect values.size == 4096 and every_count_is_near(values, 4, 1024)
 }
 
