@@ -11,7 +11,6 @@ import ./src/legend_picture
 import ./src/paint as painting
 import ./src/palette
 import ./src/picture
-import ./src/sample
 import ./src/scale
 
 pub type Palette = palette.Palette
@@ -57,9 +56,7 @@ pub fn colorize<N: Number>(
   (used, counts) = if scale is some(given) {
     (given, grid.paint(cells, none, given, palette, edit rgba))
   } else {
-    taken = sample.take_from(cells)
-    chosen = choice.choose_from(taken, cells)
-    (chosen, grid.paint(cells, taken.index, chosen, palette, edit rgba))
+    grid.choose_and_paint(cells, palette, edit rgba)
   }
 
   Heatmap { picture: Picture { width, height, rgba }, legend: Legend.new(used, palette), counts }

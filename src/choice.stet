@@ -1,5 +1,7 @@
 // Chooses a scale that suits a grid.
 
+import parallel
+import ./paint { block_size }
 import ./sample { Sample }
 import ./scale { Kind, Scale }
 
@@ -9,22 +11,30 @@ pub fn choose_scale<N: Number>(cells: [N]) -> Scale {
     every cell in cells { not F64(cell) <= 0.0 }
   }
 
-  choose_from(sample.take_from(cells), cells)
+  taken = sample.take_from(cells)
+  if logarithmic_for(taken) is some(scale) and not has_zero_or_less_on_all_cores(cells) {
+    return scale
+  }
+
+  even_for(taken)
 }
 
-pub fn choose_from<N: Number>(taken: Sample, cells: [N]) -> Scale {
-  claim if result.kind is :logarithmic {
-    every cell in cells { not F64(cell) <= 0.0 }
-  }
+// Returns a logarithmic scale, if one suits the sample. A sample can miss a lone zero, so only a
+// look at every cell can allow it.
+pub fn logarithmic_for(taken: Sample) -> Scale? {
+  claim if result is some(scale) { scale.kind is :logarithmic }
 
   bulk = bulk_of(taken)
+  if not is_crowded_low(taken, bulk) or taken.values[0] <= 0.0 { return none }
+  ratio = bulk.high / bulk.low
+  cover(:logarithmic, bulk.stretched(taken, bulk.low / ratio, bulk.high * ratio))
+}
 
-  // A sample can miss a lone zero, so only a look at every cell can allow a logarithmic scale.
-  if is_crowded_low(taken, bulk) and not has_zero_or_less(cells) {
-    ratio = bulk.high / bulk.low
-    return cover(:logarithmic, bulk.stretched(taken, bulk.low / ratio, bulk.high * ratio))
-  }
+// Returns the scale for a grid that doesn't get a logarithmic one.
+pub fn even_for(taken: Sample) -> Scale {
+  claim result.kind != :logarithmic
 
+  bulk = bulk_of(taken)
   width = bulk.high - bulk.low
   span = bulk.stretched(taken, bulk.low - width, bulk.high + width)
   if span.low == span.high { return cover(:straight, from_zero(span.low)) }
@@ -85,7 +95,18 @@ fn cover(kind: Kind, span: Span) -> Scale {
   Scale.covering(kind, span.low, span.high) catch _ { panic("a sample's span is a valid range") }
 }
 
-simd fn has_zero_or_less<N: Number>(cells: [N]) -> Bool {
+fn has_zero_or_less_on_all_cores<N: Number>(cells: [N]) -> Bool {
+  claim result == any cell in cells { F64(cell) <= 0.0 }
+
+  parallel
+    .filled_by(
+      cells.size.ceil_div(block_size),
+      i => has_zero_or_less(cells.chunk_up_to(i, block_size)),
+    )
+    .has(true)
+}
+
+pub simd fn has_zero_or_less<N: Number>(cells: [N]) -> Bool {
   claim result == any cell in cells { F64(cell) <= 0.0 }
 
   for cell in cells {

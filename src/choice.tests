@@ -40,6 +40,12 @@ test "one zero or negative cell rules out a logarithmic scale, wherever it is" {
   expect choose_scale(cells).kind == :straight
 }
 
+test "a zero rules out a logarithmic scale even if the bulk's ratio overflows" {
+  var cells = List.filled_by(200, i => F64(10).powi(3 * i - 300))
+  cells[0] = 0.0
+  expect choose_scale(cells).kind == :straight
+}
+
 test "far outliers don't stretch the scale, but a near peak does" {
   var cells = List.filled_by(1000, i => F64(i % 50))
   (cells[3], cells[4]) = (1e9, -1e9)

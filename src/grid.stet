@@ -1,9 +1,11 @@
 // Paints a whole grid, on all cores.
 
 import parallel
+import ./choice
 import ./paint as painting { Counts, block_size }
 import ./palette { Palette }
 import ./ruler { Ruler }
+import ./sample
 import ./scale { Scale }
 import ./sparse { Index }
 
@@ -11,6 +13,48 @@ import ./sparse { Index }
 // write to the same page repeat that work. So each thread starts on a band of several pages, and
 // only takes blocks from another's band when it has nothing else to do.
 const blocks_per_band = 128
+
+type NotPositive {}
+
+// Paints on the scale that `choose_scale` would choose, and returns that too.
+pub fn choose_and_paint<N: Number>(
+  cells: [N],
+  palette: Palette,
+  edit rgba: [u8],
+) -> (Scale, Counts) {
+  require rgba.size == cells.size * 4
+
+  claim if result.0.kind is :logarithmic {
+    every cell in cells { not F64(cell) <= 0.0 }
+  }
+
+  taken = sample.take_from(cells)
+  if choice.logarithmic_for(taken) is some(scale)
+      and paint_if_positive(cells, taken.index, scale, palette, edit rgba) is some(counts) {
+    return (scale, counts)
+  }
+
+  even = choice.even_for(taken)
+  (even, paint(cells, taken.index, even, palette, edit rgba))
+}
+
+// Paints on a logarithmic scale, but gives up if it meets a zero or a negative number. That saves
+// reading the grid twice. Such a cell falls off the low end, so most blocks needn't be searched.
+fn paint_if_positive<N: Number>(
+  cells: [N],
+  index: Index?,
+  scale: Scale,
+  palette: Palette,
+  edit rgba: [u8],
+) -> Counts? {
+  require rgba.size == cells.size * 4, scale.kind is :logarithmic
+
+  paint_checking(cells, index, scale, palette, edit rgba, blocks_per_band, (block, counts) => {
+    if counts.below > 0 and choice.has_zero_or_less(block) { fail NotPositive {} }
+  }) catch _ {
+    return none
+  }
+}
 
 // If there's an index, it has to be of these cells.
 pub fn paint<N: Number>(
@@ -21,6 +65,21 @@ pub fn paint<N: Number>(
   edit rgba: [u8],
   band_blocks: Size = blocks_per_band,
 ) -> Counts {
+  require rgba.size == cells.size * 4, band_blocks >= 1
+
+  paint_checking(cells, index, scale, palette, edit rgba, band_blocks, (_, _) => {})
+}
+
+// Calls `check` on each block after painting it, while its cells are still in the cache.
+fn paint_checking<N: Number, E>(
+  cells: [N],
+  index: Index?,
+  scale: Scale,
+  palette: Palette,
+  edit rgba: [u8],
+  band_blocks: Size,
+  check: pure fn([N], Counts) fails E,
+) -> Counts fails E {
   require rgba.size == cells.size * 4, band_blocks >= 1
 
   measure = Ruler.new(scale, palette.ramp.top())
@@ -46,6 +105,8 @@ pub fn paint<N: Number>(
       } else {
         painting.paint_block(block_cells, measure, palette, edit block_rgba)
       }
+
+      check(block_cells, band_counts[i])
     })
   })
 

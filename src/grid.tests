@@ -29,3 +29,41 @@ test "an index doesn't change the picture or the counts" (seed: u32) {
     == paint(cells, none, scale, sunset, edit whole)
   expect indexed == whole
 }
+
+fn expect_chosen_and_painted(cells: [F64]) -> Scale {
+  var together = List.filled(cells.size * 4, u8(0)), apart = List.filled(cells.size * 4, u8(0xff))
+  (scale, counts) = choose_and_paint(cells, sunset, edit together)
+  chosen = choice.choose_scale(cells)
+  expect (scale.kind, scale.numbers) == (chosen.kind, chosen.numbers)
+  expect counts == painting.paint(cells, chosen, sunset, edit apart)
+  expect together == apart
+  scale
+}
+
+test "choosing while painting gives what choosing and then painting does" (seed: u32) {
+  var rng = random.new(seed)
+  size = rng.below([300, 6000, 3 * block_size][rng.below(3)])
+  _ = expect_chosen_and_painted(
+    if rng.chance(0.5) {
+      samples.any_cells(size, edit rng)
+    } else {
+      samples.sparse_cells(size, edit rng)
+    }
+  )
+}
+
+test "one zero or negative cell that the sample missed undoes a logarithmic picture" {
+  (size, every_nth) = (2 * block_size + 5, each(1, 50))
+  var cells = List.filled_by(size, i => if i % every_nth == 0 {
+    F64(10).pow(6.0 * F64(i) / F64(size))
+  } else {
+    F64.nan()
+  })
+
+  // A positive cell can fall off the low end too.
+  cells[9] = 1e-300
+  expect expect_chosen_and_painted(cells).kind == :logarithmic
+
+  cells[each(0, block_size + 1, size - 1)] = each(0.0, -0.0, -5e-324, -F64.infinity())
+  expect expect_chosen_and_painted(cells).kind == :straight
+}
