@@ -2,6 +2,7 @@
 
 import parallel
 import ./paint { block_size }
+import ./ranks
 import ./sample { Sample }
 import ./scale { Kind, Scale }
 
@@ -11,55 +12,62 @@ pub fn choose_scale<N: Number>(cells: [N]) -> Scale {
     every cell in cells { not F64(cell) <= 0.0 }
   }
 
-  taken = sample.take_from(cells)
-  if logarithmic_for(taken) is some(scale) and not has_zero_or_less_on_all_cores(cells) {
-    return scale
-  }
-
-  even_for(taken)
+  found = candidates_for(sample.take_from(cells))
+  if found.logarithmic is some(scale) and not has_zero_or_less_on_all_cores(cells) { return scale }
+  found.even
 }
 
-// Returns a logarithmic scale, if one suits the sample. A sample can miss a lone zero, so only a
-// look at every cell can allow it.
-pub fn logarithmic_for(taken: Sample) -> Scale? {
+// A sample can miss a lone zero, so only a look at every cell can allow the logarithmic scale. The
+// even one is for a grid that doesn't get it.
+pub data Candidates { logarithmic: Scale?, even: Scale }
+
+pub fn candidates_for(taken: Sample) -> Candidates {
+  claim if result.logarithmic is some(scale) { scale.kind is :logarithmic }
+  claim result.even.kind != :logarithmic
+
+  (bulk, tails) = bulk_of(taken)
+  Candidates { logarithmic: logarithmic_for(taken, bulk, tails), even: even_for(bulk, tails) }
+}
+
+fn logarithmic_for(taken: Sample, bulk: Span, tails: [F64]) -> Scale? {
   claim if result is some(scale) { scale.kind is :logarithmic }
 
-  bulk = bulk_of(taken)
-  if not is_crowded_low(taken, bulk) or taken.values[0] <= 0.0 { return none }
+  if not is_crowded_low(taken, bulk) or has_zero_or_less(tails) { return none }
   ratio = bulk.high / bulk.low
-  cover(:logarithmic, bulk.stretched(taken, bulk.low / ratio, bulk.high * ratio))
+  cover(:logarithmic, bulk.stretched(tails, bulk.low / ratio, bulk.high * ratio))
 }
 
-// Returns the scale for a grid that doesn't get a logarithmic one.
-pub fn even_for(taken: Sample) -> Scale {
+fn even_for(bulk: Span, tails: [F64]) -> Scale {
   claim result.kind != :logarithmic
 
-  bulk = bulk_of(taken)
   width = bulk.high - bulk.low
-  span = bulk.stretched(taken, bulk.low - width, bulk.high + width)
+  span = bulk.stretched(tails, bulk.low - width, bulk.high + width)
   if span.low == span.high { return cover(:straight, from_zero(span.low)) }
   cover(if is_balanced(span) { :two_sided } else { :straight }, span)
 }
 
 data Span { low: F64, high: F64 }
 
-// The span of the background, and of all the other values but the lowest and highest hundredth.
-fn bulk_of(taken: Sample) -> Span {
+// Returns the span of the background, and of all the other values but the lowest and highest
+// hundredth. It also returns those two tails.
+fn bulk_of(taken: Sample) -> (Span, List<F64>) {
   if taken.values.is_empty() {
     only = taken.background else 0.0
-    return Span { low: only, high: only }
+    return (Span { low: only, high: only }, [])
   }
 
   tail = taken.values.size / 100
-  bulk = Span { low: taken.values[tail], high: taken.values[taken.values.size - 1 - tail] }
-  if taken.background is some(background) { bulk.including(background) } else { bulk }
+  (lowest, highest) = (ranks.lowest(taken.values, tail + 1), ranks.highest(taken.values, tail + 1))
+  var bulk = Span { low: lowest[tail], high: highest[tail] }
+  if taken.background is some(background) { bulk = bulk.including(background) }
+  (bulk, lowest[..tail] + highest[..tail])
 }
 
 // Takes in the sampled values between two fences. Those beyond are outliers, which would squeeze
 // the rest of the picture into a few shades, so they're left to fall off the ends.
-fn Span.stretched(self, taken: Sample, low_fence: F64, high_fence: F64) -> Span {
+fn Span.stretched(self, tails: [F64], low_fence: F64, high_fence: F64) -> Span {
   var span = self
-  for value in taken.values {
+  for value in tails {
     if low_fence <= value <= high_fence { span = span.including(value) }
   }
 
@@ -72,11 +80,12 @@ fn Span.including(self, value: F64) -> Span {
 
 // Whether the values span two powers of ten, and a straight scale would crowd half of them into its
 // lowest tenth.
-fn is_crowded_low(taken: Sample, bulk: Span) -> Bool {
-  median = taken.values.get((taken.values.size - 1) / 2) else return false
+simd fn is_crowded_low(taken: Sample, bulk: Span) -> Bool {
+  tenth = (bulk.high - bulk.low) / 10.0
   bulk.low > 0.0
     and bulk.high >= bulk.low * 100.0
-    and median - bulk.low < (bulk.high - bulk.low) / 10.0
+    and not taken.values.is_empty()
+    and taken.values.count(value => value - bulk.low < tenth) * 2 >= taken.values.size
 }
 
 // Whether the span reaches to both sides of zero, and at least a quarter as far on the shorter one.

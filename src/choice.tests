@@ -1,4 +1,5 @@
 import random
+import ./plain_choice
 import ./samples
 
 const nan = F64.nan()
@@ -84,4 +85,30 @@ test "at most a fiftieth of a fully sampled grid's finite values fall off" (seed
   cells = samples.any_cells(rng.below(2000), edit rng).filter(cell => cell.is_finite())
   scale = choose_scale(cells)
   expect cells.count(cell => cell < scale.low or cell > scale.high) * 50 <= cells.size
+}
+
+fn expect_plain_choice<N: Number>(cells: [N]) {
+  (fast, plain) = (choose_scale(cells), plain_choice.choose_scale(cells))
+  expect (fast.kind, fast.numbers) == (plain.kind, plain.numbers)
+}
+
+test "the scale is the one that a sorted sample gives" (seed: u32) {
+  var rng = random.new(seed)
+  size = rng.below([10, 300, 6000][rng.below(3)])
+  cells = match rng.below(3) {
+    0 => samples.any_cells(size, edit rng)
+    1 => samples.sparse_cells(size, edit rng)
+    else => List.filled_by(size, _ => (rng.normal() * 1.5).exp() * 50.0)
+  }
+
+  expect_plain_choice(cells)
+  expect_plain_choice(cells.map(cell => F32(cell)))
+  expect_plain_choice(cells.map(cell => cell.to_int_clamped()))
+}
+
+test "half of the values have to be crowded for a logarithmic scale" {
+  (crowded, others) = (each(1..5), each(1..5))
+  cells = List.filled_by(crowded, i => 1 + i) + List.filled_by(others, i => 1000 + i)
+  expect (choose_scale(cells).kind == :logarithmic) == (crowded >= others)
+  expect_plain_choice(cells)
 }

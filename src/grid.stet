@@ -29,13 +29,13 @@ pub fn choose_and_paint<N: Number>(
   }
 
   taken = sample.take_from(cells)
-  if choice.logarithmic_for(taken) is some(scale)
+  found = choice.candidates_for(taken)
+  if found.logarithmic is some(scale)
       and paint_if_positive(cells, taken.index, scale, palette, edit rgba) is some(counts) {
     return (scale, counts)
   }
 
-  even = choice.even_for(taken)
-  (even, paint(cells, taken.index, even, palette, edit rgba))
+  (found.even, paint(cells, taken.index, found.even, palette, edit rgba))
 }
 
 // Paints on a logarithmic scale, but gives up if it meets a zero or a negative number. That saves

@@ -2,6 +2,7 @@
 
 import random
 import ./paint { block_size }
+import ./ranks
 import ./sparse { Index }
 
 const full_size = 4096
@@ -12,7 +13,7 @@ const enough = 256
 pub data Sample {
   // The value that most cells have, if there is one, as zero often is in a grid of counts.
   background: F64?,
-  // The other values, in rising order. Kept apart, they aren't mistaken for outliers.
+  // The other values, in no order. Kept apart, they aren't mistaken for outliers.
   values: List<F64>,
   // If the grid had to be searched, this is what was found. Painting needn't read the rest again.
   index: Index? = none,
@@ -30,21 +31,16 @@ pub fn take_from<N: Number>(cells: [N]) -> Sample {
     index = present
   }
 
-  values.sort()
-  middle = values.get(values.size / 2) else return Sample { background: none, values, index }
-  if values.count(value => value == middle) * 2 <= values.size {
-    return Sample { background: none, values, index }
-  }
-
-  values.retain(value => value != middle)
+  common = ranks.majority(values) else return Sample { background: none, values, index }
+  values.retain(value => value != common)
   if is_large and values.size < enough {
-    background = picked.first_where(cell => F64(cell) == middle) else panic("it was picked")
+    background = picked.first_where(cell => F64(cell) == common) else panic("it was picked")
     others = sparse.index_of(cells, background)
-    values = finite_values(draw_from(others, cells)).sorted()
+    values = finite_values(draw_from(others, cells))
     if index is none { index = others }
   }
 
-  Sample { background: middle, values, index }
+  Sample { background: common, values, index }
 }
 
 fn finite_values<N: Number>(cells: [N]) -> List<F64> {

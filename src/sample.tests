@@ -6,7 +6,7 @@ const nan = F64.nan()
 
 test "a small grid's sample is all of its finite values" {
   expect take_from([3.0, nan, -1.0, F64.infinity(), 2.0])
-    == Sample { background: none, values: [-1.0, 2.0, 3.0] }
+    == Sample { background: none, values: [3.0, -1.0, 2.0] }
   expect take_from(List.filled_by(4096, i => i)).values == List.filled_by(4096, i => F64(i))
   expect take_from(List<F64>()) == Sample { background: none, values: [] }
 }
@@ -32,14 +32,14 @@ test "the few values of a grid that's nearly all missing are found" {
   var cells = List.filled(100_000, nan)
   (cells[17], cells[99_999]) = (5.0, 4.0)
   taken = take_from(cells)
-  expect taken.background is none and taken.values == [4.0, 5.0]
+  expect taken.background is none and taken.values == [5.0, 4.0]
 }
 
 test "the few values on a background are found" {
   var cells = List.filled_by(100_000, i => if i % 2 == 0 { 0.0 } else { -0.0 })
   (cells[17], cells[500], cells[99_999]) = (5.0, nan, 4.0)
   taken = take_from(cells)
-  expect taken.background == 0.0 and taken.values == [4.0, 5.0]
+  expect taken.background == 0.0 and taken.values == [5.0, 4.0]
 }
 
 test "a value is the background only if more than half of the cells have it" {
@@ -55,7 +55,7 @@ test "a search that finds more than it can keep doesn't favor the grid's start" 
 
 fn expect_plain_sample<N: Number>(cells: [N]) {
   taken = take_from(cells)
-  expect (taken.background, taken.values) == plain_sample.take_from(cells)
+  expect (taken.background, taken.values.sorted()) == plain_sample.take_from(cells)
 }
 
 test "the sample is the one that plain loops take" (seed: u32) {

@@ -1,0 +1,69 @@
+// The scale that choice.stet has to choose, from a sorted sample and by code that it doesn't share.
+
+import ./plain_sample
+import ./scale { Kind, Scale }
+
+data Sample { background: F64?, values: List<F64> }
+
+pub fn choose_scale<N: Number>(cells: [N]) -> Scale {
+  (background, values) = plain_sample.take_from(cells)
+  taken = Sample { background, values }
+  bulk = bulk_of(taken)
+
+  if is_crowded_low(taken, bulk) and not cells.any(cell => F64(cell) <= 0.0) {
+    ratio = bulk.high / bulk.low
+    return cover(:logarithmic, bulk.stretched(taken, bulk.low / ratio, bulk.high * ratio))
+  }
+
+  width = bulk.high - bulk.low
+  span = bulk.stretched(taken, bulk.low - width, bulk.high + width)
+  if span.low == span.high { return cover(:straight, from_zero(span.low)) }
+  cover(if is_balanced(span) { :two_sided } else { :straight }, span)
+}
+
+data Span { low: F64, high: F64 }
+
+fn bulk_of(taken: Sample) -> Span {
+  if taken.values.is_empty() {
+    only = taken.background else 0.0
+    return Span { low: only, high: only }
+  }
+
+  tail = taken.values.size / 100
+  bulk = Span { low: taken.values[tail], high: taken.values[taken.values.size - 1 - tail] }
+  if taken.background is some(background) { bulk.including(background) } else { bulk }
+}
+
+fn Span.stretched(self, taken: Sample, low_fence: F64, high_fence: F64) -> Span {
+  var span = self
+  for value in taken.values {
+    if low_fence <= value <= high_fence { span = span.including(value) }
+  }
+
+  span
+}
+
+fn Span.including(self, value: F64) -> Span {
+  Span { low: min(@low, value), high: max(@high, value) }
+}
+
+fn is_crowded_low(taken: Sample, bulk: Span) -> Bool {
+  median = taken.values.get((taken.values.size - 1) / 2) else return false
+  bulk.low > 0.0
+    and bulk.high >= bulk.low * 100.0
+    and median - bulk.low < (bulk.high - bulk.low) / 10.0
+}
+
+fn is_balanced(span: Span) -> Bool { min(-span.low, span.high) * 4.0 >= max(-span.low, span.high) }
+
+fn from_zero(value: F64) -> Span {
+  if value == 0.0 {
+    Span { low: 0.0, high: 1.0 }
+  } else {
+    Span { low: 0.0, high: 0.0 }.including(value)
+  }
+}
+
+fn cover(kind: Kind, span: Span) -> Scale {
+  Scale.covering(kind, span.low, span.high) catch _ { panic("a sample's span is a valid range") }
+}
