@@ -52,14 +52,18 @@ pub fn colorize<N: Number>(
     fail BadShape { width, height, cells: cells.size }
   }
 
-  var rgba = List.filled(cells.size * 4, u8(0))
-  (used, counts) = if scale is some(given) {
-    (given, grid.paint(cells, none, given, palette, edit rgba))
+  painted = if scale is some(given) {
+    grid.paint_on(cells, given, palette)
   } else {
-    grid.choose_and_paint(cells, palette, edit rgba)
+    grid.choose_and_paint(cells, palette)
   }
 
-  Heatmap { picture: Picture { width, height, rgba }, legend: Legend.new(used, palette), counts }
+  key = Legend.new(painted.scale, palette)
+  Heatmap {
+    picture: Picture { width, height, rgba: take painted.rgba },
+    legend: key,
+    counts: painted.counts,
+  }
 }
 
 // Returns the scale that `colorize` would choose for these cells.

@@ -1,7 +1,7 @@
 // Paints a whole grid, on all cores.
 
 import parallel
-import ./choice
+import ./choice { Candidates }
 import ./paint as painting { Counts, block_size }
 import ./palette { Palette }
 import ./ruler { Ruler }
@@ -14,29 +14,46 @@ import ./sparse { Index }
 // only takes blocks from another's band when it has nothing else to do.
 const blocks_per_band = 128
 
-type NotPositive {}
+pub data Painted { scale: Scale, rgba: List<u8>, counts: Counts }
 
-// Paints on the scale that `choose_scale` would choose, and returns that too.
-pub fn choose_and_paint<N: Number>(
-  cells: [N],
-  palette: Palette,
-  edit rgba: [u8],
-) -> (Scale, Counts) {
-  require rgba.size == cells.size * 4
+pub fn paint_on<N: Number>(cells: [N], scale: Scale, palette: Palette) -> Painted {
+  var rgba = blank(cells.size)
+  counts = paint(cells, none, scale, palette, edit rgba)
+  Painted { scale, rgba, counts }
+}
 
-  claim if result.0.kind is :logarithmic {
+// Paints on the scale that `choose_scale` would choose.
+pub fn choose_and_paint<N: Number>(cells: [N], palette: Palette) -> Painted {
+  claim if result.scale.kind is :logarithmic {
     every cell in cells { not F64(cell) <= 0.0 }
   }
 
-  taken = sample.take_from(cells)
-  found = choice.candidates_for(taken)
-  if found.logarithmic is some(scale)
-      and paint_if_positive(cells, taken.index, scale, palette, edit rgba) is some(counts) {
-    return (scale, counts)
+  // Clearing a picture of a few blocks takes as long as sampling it, so another thread does that.
+  (surveyed, cleared) = if cells.size <= block_size {
+    (survey(cells), blank(cells.size))
+  } else {
+    parallel.both_complete(() => survey(cells), () => blank(cells.size))
   }
 
-  (found.even, paint(cells, taken.index, found.even, palette, edit rgba))
+  (found, index) = surveyed
+  var rgba = cleared
+  if found.logarithmic is some(scale)
+      and paint_if_positive(cells, index, scale, palette, edit rgba) is some(counts) {
+    return Painted { scale, rgba, counts }
+  }
+
+  counts = paint(cells, index, found.even, palette, edit rgba)
+  Painted { scale: found.even, rgba, counts }
 }
+
+fn survey<N: Number>(cells: [N]) -> (Candidates, Index?) {
+  taken = sample.take_from(cells)
+  (choice.candidates_for(taken), taken.index)
+}
+
+fn blank(pixels: Size) -> List<u8> { List.filled(pixels * 4, 0) }
+
+type NotPositive {}
 
 // Paints on a logarithmic scale, but gives up if it meets a zero or a negative number. That saves
 // reading the grid twice. Such a cell falls off the low end, so most blocks needn't be searched.
@@ -57,7 +74,7 @@ fn paint_if_positive<N: Number>(
 }
 
 // If there's an index, it has to be of these cells.
-pub fn paint<N: Number>(
+fn paint<N: Number>(
   cells: [N],
   index: Index?,
   scale: Scale,

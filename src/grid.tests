@@ -31,13 +31,13 @@ test "an index doesn't change the picture or the counts" (seed: u32) {
 }
 
 fn expect_chosen_and_painted(cells: [F64]) -> Scale {
-  var together = List.filled(cells.size * 4, u8(0)), apart = List.filled(cells.size * 4, u8(0xff))
-  (scale, counts) = choose_and_paint(cells, sunset, edit together)
+  together = choose_and_paint(cells, sunset)
+  var apart = List.filled(cells.size * 4, u8(0xff))
   chosen = choice.choose_scale(cells)
-  expect (scale.kind, scale.numbers) == (chosen.kind, chosen.numbers)
-  expect counts == painting.paint(cells, chosen, sunset, edit apart)
-  expect together == apart
-  scale
+  expect (together.scale.kind, together.scale.numbers) == (chosen.kind, chosen.numbers)
+  expect together.counts == painting.paint(cells, chosen, sunset, edit apart)
+  expect together.rgba == apart
+  together.scale
 }
 
 test "choosing while painting gives what choosing and then painting does" (seed: u32) {

@@ -1,5 +1,6 @@
 // Takes a sample of a grid's finite values. The same grid always gives the same sample.
 
+import parallel
 import random
 import ./paint { block_size }
 import ./ranks
@@ -64,8 +65,16 @@ fn spread_over<N: Number>(cells: [N]) -> List<N> {
     start - stretch + rng.below(stretch)
   })
 
-  // In a loop of their own, many of these reads can wait for memory at once.
-  places.map(place => cells[place])
+  read_at(places, cells)
+}
+
+// In a loop of their own, many reads can wait for memory at once, and more on several cores.
+fn read_at<N: Number>(places: [Int], cells: [N]) -> List<N> {
+  if cells.size <= block_size {
+    places.map(place => cells[place])
+  } else {
+    parallel.map(places, place => cells[place])
+  }
 }
 
 // Samples the cells that a search found, for when they're too rare to hit by chance. Each is as
@@ -83,5 +92,5 @@ fn draw_from<N: Number>(index: Index, cells: [N]) -> List<N> {
     }
   }
 
-  places.map(place => cells[place])
+  read_at(places, cells)
 }
