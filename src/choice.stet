@@ -1,7 +1,7 @@
 // Chooses a scale that suits a grid.
 
 import parallel
-import ./paint { block_size }
+import ./blocks { block_size }
 import ./ranks
 import ./sample { Sample }
 import ./scale { Kind, Scale }

@@ -1,8 +1,9 @@
 // Paints a whole grid, on all cores.
 
 import parallel
+import ./blocks { block_size }
 import ./choice { Candidates }
-import ./paint as painting { Counts, block_size }
+import ./paint as painting { Counts }
 import ./palette { Palette }
 import ./ruler { Ruler }
 import ./sample
@@ -101,11 +102,11 @@ fn paint_checking<N: Number, E>(
 
   measure = Ruler.new(scale, palette.ramp.top())
   band_size = band_blocks * block_size
-  var blocks = List.filled(cells.size.ceil_div(block_size), Counts {})
-  parallel.each_index(blocks.size.ceil_div(band_blocks), band => {
+  var by_block = List.filled(cells.size.ceil_div(block_size), Counts {})
+  parallel.each_index(by_block.size.ceil_div(band_blocks), band => {
     band_cells = cells.chunk_up_to(band, band_size)
     edit band_rgba = rgba.chunk_up_to(band, band_size * 4)
-    edit band_counts = blocks.chunk_up_to(band, band_blocks)
+    edit band_counts = by_block.chunk_up_to(band, band_blocks)
     parallel.each_index(band_counts.size, i => {
       block_cells = band_cells.chunk_up_to(i, block_size)
       edit block_rgba = band_rgba.chunk_up_to(i, block_size * 4)
@@ -128,6 +129,6 @@ fn paint_checking<N: Number, E>(
   })
 
   var counts = Counts {}
-  for block in blocks { counts = counts.plus(block) }
+  for block in by_block { counts = counts.plus(block) }
   counts
 }

@@ -4,6 +4,7 @@
 
 import cpu/simd
 import cpu/simd512
+import ./blocks { block_size, interleaved, prefetch_distance }
 import ./legend { Legend }
 import ./palette { Code, Palette, above_code, below_code, missing_code }
 import ./ramp
@@ -15,12 +16,6 @@ pub data Counts { below: Int = 0, above: Int = 0, missing: Int = 0 }
 
 // The number of cells that are colored at once.
 const lanes = 32
-
-// A block is about ten microseconds' work, which is enough to hand to a thread.
-pub const block_size = 1 << 14
-
-// Reading memory takes longer than coloring does, so cells are asked for this far ahead.
-pub const prefetch_distance = 512
 
 // Writes each cell's color to four bytes of `rgba`.
 pub fn paint<N: Number>(cells: [N], scale: Scale, palette: Palette, edit rgba: [u8]) -> Counts {
@@ -127,9 +122,11 @@ inline fn paint_by<N: Number>(
 
   pixels = palette.pixels[..]
   var below = [u32(0); lanes], above = [u32(0); lanes], missing = [u32(0); lanes]
-  var at: Size = 0
-  while at + lanes <= cells.size {
+  rows = cells.size / lanes
+  for step in 0..rows {
+    at = interleaved(step, rows) * lanes
     for k in 0..lanes by 8 { cells.prefetch(at + prefetch_distance + k) }
+    for k in 0..lanes by 16 { rgba.prefetch((at + prefetch_distance + k) * 4) }
 
     var values = [0.0; lanes], codes = [Code(0); lanes], row = [u32(0); lanes]
     for k in 0..lanes { values[k] = F64(cells[at + k]) }
@@ -149,12 +146,10 @@ inline fn paint_by<N: Number>(
     for k in 0..lanes {
       missing[k] +%= if codes[k] == missing_code { 1 } else { 0 }
     }
-
-    at += lanes
   }
 
   var counts = Counts { below: total(below), above: total(above), missing: total(missing) }
-  for i in at..cells.size {
+  for i in rows * lanes..cells.size {
     code = code_of(F64(cells[i]))
     rgba.store_le32(i * 4, pixels[code - missing_code])
     counts.below += Int(code == below_code)

@@ -2,7 +2,7 @@
 
 import parallel
 import random
-import ./paint { block_size }
+import ./blocks { block_size }
 import ./ranks
 import ./sparse { Index }
 

@@ -3,7 +3,7 @@
 import masks
 import parallel
 import cpu/simd512
-import ./paint { block_size, prefetch_distance }
+import ./blocks { block_size, prefetch_distance }
 
 // Where a grid has finite values other than `common`, which is its background or else NaN.
 pub data Index { common: F64, blocks: List<Block> }
@@ -17,11 +17,11 @@ pub data Block {
 
 // The background is a cell and not an F64, since a vector can compare more narrow cells at once.
 pub fn index_of<N: Number>(cells: [N], background: N?) -> Index {
-  blocks = parallel.filled_by(cells.size.ceil_div(block_size), i => {
+  found = parallel.filled_by(cells.size.ceil_div(block_size), i => {
     index_block(cells.chunk_up_to(i, block_size), background)
   })
 
-  Index { common: if background is some(cell) { F64(cell) } else { F64.nan() }, blocks }
+  Index { common: if background is some(cell) { F64(cell) } else { F64.nan() }, blocks: found }
 }
 
 simd fn index_block<N: Number>(cells: [N], background: N?) -> Block {
