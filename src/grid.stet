@@ -47,9 +47,9 @@ pub fn choose_and_paint<N: Number>(cells: [N], palette: Palette) -> Painted {
   Painted { scale: found.even, rgba, counts }
 }
 
-fn survey<N: Number>(cells: [N]) -> (Candidates, Index?) {
-  taken = sample.take_from(cells)
-  (choice.candidates_for(taken), taken.index)
+fn survey<N: Number>(cells: [N]) -> (Candidates, Index<N>?) {
+  (taken, index) = sample.take_with_index(cells)
+  (choice.candidates_for(taken), index)
 }
 
 fn blank(pixels: Size) -> List<u8> { List.filled(pixels * 4, 0) }
@@ -60,7 +60,7 @@ type NotPositive {}
 // reading the grid twice. Such a cell falls off the low end, so most blocks needn't be searched.
 fn paint_if_positive<N: Number>(
   cells: [N],
-  index: Index?,
+  index: Index<N>?,
   scale: Scale,
   palette: Palette,
   edit rgba: [u8],
@@ -77,7 +77,7 @@ fn paint_if_positive<N: Number>(
 // If there's an index, it has to be of these cells.
 fn paint<N: Number>(
   cells: [N],
-  index: Index?,
+  index: Index<N>?,
   scale: Scale,
   palette: Palette,
   edit rgba: [u8],
@@ -91,7 +91,7 @@ fn paint<N: Number>(
 // Calls `check` on each block after painting it, while its cells are still in the cache.
 fn paint_checking<N: Number, E>(
   cells: [N],
-  index: Index?,
+  index: Index<N>?,
   scale: Scale,
   palette: Palette,
   edit rgba: [u8],
@@ -113,9 +113,8 @@ fn paint_checking<N: Number, E>(
       number = band * band_blocks + i
       band_counts[i] = if index is some(found) and found.blocks[number].is_complete {
         painting.paint_sparse_block(
-          block_cells,
+          found.blocks[number],
           found.common,
-          found.blocks[number].offsets,
           measure,
           palette,
           edit block_rgba,

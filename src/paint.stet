@@ -10,6 +10,7 @@ import ./palette { Code, Palette, above_code, below_code, missing_code }
 import ./ramp
 import ./ruler { Even, Logarithmic, Ruler }
 import ./scale { Scale }
+import ./sparse { Block }
 
 // How many cells fell off the low end, fell off the high end, and held NaN.
 pub data Counts { below: Int = 0, above: Int = 0, missing: Int = 0 }
@@ -76,36 +77,25 @@ pub simd fn paint_block<N: Number>(
   }
 }
 
-// Like `paint_block`, if every cell but those at `offsets` holds `common`. It reads only those.
+// Like `paint_block`, for a block whose cells all hold `common`, but for those that are listed.
 pub fn paint_sparse_block<N: Number>(
-  cells: [N],
+  block: Block<N>,
   common: F64,
-  offsets: [u16],
   measure: Ruler,
   palette: Palette,
   edit rgba: [u8],
 ) -> Counts {
-  require rgba.size == cells.size * 4, offsets.size <= cells.size
+  require block.cells.size <= min(rgba.size / 4, block_size)
 
-  var values = [0.0; gathered_size], pixels = [u8(0); gathered_size * 4]
-  values[0] = common
-  var counts =
-    paint_block(values[..1], measure, palette, edit pixels[..4]).times(cells.size - offsets.size)
-  fill(edit rgba, pixels.load_le32(0))
+  var pixel = [u8(0); 4]
+  one = paint_block([common], measure, palette, edit pixel)
+  fill(edit rgba, pixel.load_le32(0))
 
-  for group in offsets.chunks(gathered_size) {
-    for i, offset in group { values[i] = F64(cells[offset]) }
-    counts = counts.plus(
-      paint_block(values[..group.size], measure, palette, edit pixels[..group.size * 4])
-    )
-    for i, offset in group { rgba.store_le32(Int(offset) * 4, pixels.load_le32(i * 4)) }
-  }
-
-  counts
+  var pixels = List.filled(block.cells.size * 4, u8(0))
+  listed = paint_block(block.cells, measure, palette, edit pixels)
+  for i, offset in block.offsets { rgba.store_le32(Int(offset) * 4, pixels.load_le32(i * 4)) }
+  listed.plus(one.times(rgba.size / 4 - block.cells.size))
 }
-
-// How many of a sparse block's cells are put side by side, for the vector code to color.
-const gathered_size = 512
 
 simd fn fill(edit rgba: [u8], pixel: u32) {
   simd512.enable()

@@ -16,32 +16,34 @@ pub data Sample {
   background: F64?,
   // The other values, in no order. Kept apart, they aren't mistaken for outliers.
   values: List<F64>,
-  // If the grid had to be searched, this is what was found. Painting needn't read the rest again.
-  index: Index? = none,
 }
 
-pub fn take_from<N: Number>(cells: [N]) -> Sample {
+pub fn take_from<N: Number>(cells: [N]) -> Sample { take_with_index(cells).0 }
+
+// If the grid had to be searched, this also returns what was found, so that painting needn't read
+// the grid again.
+pub fn take_with_index<N: Number>(cells: [N]) -> (Sample, Index<N>?) {
   // A small grid's sample is all of it, so a search would find nothing more.
   is_large = cells.size > full_size
   var picked = spread_over(cells)
-  var values = finite_values(picked), index: Index? = none
+  var values = finite_values(picked), index: Index<N>? = none
   if is_large and values.size < enough {
     present = sparse.index_of(cells, none)
-    picked = draw_from(present, cells)
+    picked = draw_from(present)
     values = finite_values(picked)
     index = present
   }
 
-  common = ranks.majority(values) else return Sample { background: none, values, index }
+  common = ranks.majority(values) else return (Sample { background: none, values }, index)
   values.retain(value => value != common)
   if is_large and values.size < enough {
     background = picked.first_where(cell => F64(cell) == common) else panic("it was picked")
     others = sparse.index_of(cells, background)
-    values = finite_values(draw_from(others, cells))
+    values = finite_values(draw_from(others))
     if index is none { index = others }
   }
 
-  Sample { background: common, values, index }
+  (Sample { background: common, values }, index)
 }
 
 fn finite_values<N: Number>(cells: [N]) -> List<F64> {
@@ -65,11 +67,7 @@ fn spread_over<N: Number>(cells: [N]) -> List<N> {
     start - stretch + rng.below(stretch)
   })
 
-  read_at(places, cells)
-}
-
-// In a loop of their own, many reads can wait for memory at once, and more on several cores.
-fn read_at<N: Number>(places: [Int], cells: [N]) -> List<N> {
+  // In a loop of their own, many reads can wait for memory at once, and more on several cores.
   if cells.size <= block_size {
     places.map(place => cells[place])
   } else {
@@ -79,18 +77,18 @@ fn read_at<N: Number>(places: [Int], cells: [N]) -> List<N> {
 
 // Samples the cells that a search found, for when they're too rare to hit by chance. Each is as
 // likely as any other to be kept.
-fn draw_from<N: Number>(index: Index, cells: [N]) -> List<N> {
-  var places = List<Int>(), rng = random.new(0), found = 0
-  for i, block in index.blocks {
-    for offset in block.offsets {
+fn draw_from<N: Number>(index: Index<N>) -> List<N> {
+  var kept = List<N>(), rng = random.new(0), found = 0
+  for block in index.blocks {
+    for cell in block.cells {
       found += 1
       if found <= full_size {
-        places.push(i * block_size + offset)
-      } else if edit places.get(rng.below(found)) is some(kept) {
-        kept = i * block_size + offset
+        kept.push(cell)
+      } else if edit kept.get(rng.below(found)) is some(slot) {
+        slot = cell
       }
     }
   }
 
-  read_at(places, cells)
+  kept
 }

@@ -49,7 +49,7 @@ test "a value is the background only if more than half of the cells have it" {
 
 test "a search that finds more than it can keep doesn't favor the grid's start" {
   cells = List.filled_by(40_000, i => i / 10_000)
-  values = finite_values(draw_from(sparse.index_of(cells, none), cells))
+  values = finite_values(draw_from(sparse.index_of(cells, none)))
   expect values.size == 4096 and every_count_is_near(values, 4, 1024)
 }
 
