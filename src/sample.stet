@@ -4,9 +4,10 @@ import parallel
 import random
 import ./blocks { block_size }
 import ./ranks
+import ./reservoir
 import ./sparse { Index }
 
-const full_size = 4096
+const full_size = reservoir.slots
 
 // With fewer values than this, a sample of a larger grid says too little about it.
 const enough = 256
@@ -78,17 +79,15 @@ fn spread_over<N: Number>(cells: [N]) -> List<N> {
 // Samples the cells that a search found, for when they're too rare to hit by chance. Each is as
 // likely as any other to be kept.
 fn draw_from<N: Number>(index: Index<N>) -> List<N> {
-  var kept = List<N>(), rng = random.new(0), found = 0
-  for block in index.blocks {
-    for cell in block.cells {
-      found += 1
-      if found <= full_size {
-        kept.push(cell)
-      } else if edit kept.get(rng.below(found)) is some(slot) {
-        slot = cell
-      }
-    }
-  }
+  var found = 0
+  starts = index.blocks.map(block => {
+    found += block.cells.size
+    found - block.cells.size
+  })
 
-  kept
+  if found <= full_size { return index.blocks.flat_map(block => block.cells) }
+  reservoir.positions(found).map(position => {
+    i = starts.partition_point(start => start <= position) - 1
+    index.blocks[i].cells[position - starts[i]]
+  })
 }
