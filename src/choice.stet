@@ -107,12 +107,8 @@ fn cover(kind: Kind, span: Span) -> Scale {
 fn has_zero_or_less_on_all_cores<N: Number>(cells: [N]) -> Bool {
   claim result == any cell in cells { F64(cell) <= 0.0 }
 
-  parallel
-    .filled_by(
-      cells.size.ceil_div(block_size),
-      i => has_zero_or_less(cells.chunk_up_to(i, block_size)),
-    )
-    .has(true)
+  parts = List.filled_by(cells.size.ceil_div(block_size), i => cells.chunk_up_to(i, block_size))
+  parallel.find_where(parts, part => has_zero_or_less(part)) is not none
 }
 
 pub simd fn has_zero_or_less<N: Number>(cells: [N]) -> Bool {
