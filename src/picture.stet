@@ -20,9 +20,12 @@ internal fn Picture.blank(width: Size, height: Size) -> Picture {
 }
 
 internal fn Picture.fill(edit self, left: Int, top: Int, width: Int, height: Int, color: Color) {
-  require 0 <= left, left + width <= @width, 0 <= top, top + height <= @height
+  require 0 <= left, 0 <= width, left + width <= @width, 0 <= top, top + height <= @height
 
+  pixel = color.rgba.swap_bytes()
   for y in top..top + height {
-    for x in left..left + width { @rgba.store_be32((y * @width + x) * 4, color.rgba) }
+    start = (y * @width + left) * 4
+    edit row = @rgba[start..start + width * 4]
+    for x in 0..row.size / 4 { row.store_le32(x * 4, pixel) }
   }
 }
