@@ -15,6 +15,8 @@ fn check<N: Number>(cells: [N], kind: Kind, palette: Palette) {
     panic("the scale is {scale.kind.name}, and should be {kind.name}")
   }
 
+  if heatmap.choose_scale(cells).numbers != scale.numbers { panic("choose_scale chose another") }
+
   var counts = Counts {}
   for i, cell in cells {
     value = F64(cell)
@@ -52,4 +54,16 @@ fn main() {
   check(skewed, :logarithmic, palette)
   skewed[rng.below(skewed.size)] = 0.0
   check(skewed, :straight, palette)
+
+  // These are searched, and painted from what's found. The third has missing and infinite cells
+  // too.
+  nan = F64.nan()
+  check(noise.map(x => if 2.0 < x < 9.0 { x } else { nan }), :straight, palette)
+  check(
+    noise.map(x => if 2.0 < x < 9.0 { F32((x * 9.0).exp()) } else { F32(nan) }),
+    :logarithmic,
+    palette,
+  )
+  check(noise.map(x => if x.abs() < 2.5 { 0.0 } else { x }), :two_sided, palette)
+  check(noise.map(x => u8((x * 40.0 - 90.0).to_int_clamped(0, 255))), :straight, palette)
 }
