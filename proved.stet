@@ -1,6 +1,6 @@
 // The package's promises that span several calls, or that are about one kind of number.
 
-import ./heatmap { Heatmap, Legend, Palette }
+import ./heatmap { Heatmap, Legend, Palette, Scale }
 
 pub proof fn no_real_value_looks_missing(key: Legend, real: F64, missing: F64) {
   require not real.is_nan(), missing.is_nan()
@@ -14,8 +14,26 @@ pub proof fn ticks_have_their_values_colors(key: Legend) {
 
 // A generic function is proved for the types that the package gives it, so these give it both
 // floats.
+pub fn choose_f64(cells: [F64]) -> Scale {
+  claim if any cell in cells { cell <= 0.0 } { result.kind != :logarithmic }
+
+  heatmap.choose_scale(cells)
+}
+
+pub fn choose_f32(cells: [F32]) -> Scale {
+  claim if any cell in cells { cell <= 0.0 } { result.kind != :logarithmic }
+
+  heatmap.choose_scale(cells)
+}
+
+pub fn choose_int(cells: [Int]) -> Scale {
+  claim if any cell in cells { cell <= 0 } { result.kind != :logarithmic }
+
+  heatmap.choose_scale(cells)
+}
+
 pub fn colorize_f64(cells: [F64], width: Int, height: Int, palette: Palette) -> Heatmap {
-  claim if succeeds and any cell in cells { cell <= 0.0 } {
+  tested claim if succeeds and any cell in cells { cell <= 0.0 } {
     result.legend.scale.kind != :logarithmic
   }
 
@@ -23,7 +41,7 @@ pub fn colorize_f64(cells: [F64], width: Int, height: Int, palette: Palette) -> 
 }
 
 pub fn colorize_f32(cells: [F32], width: Int, height: Int, palette: Palette) -> Heatmap {
-  claim if succeeds and any cell in cells { cell <= 0.0 } {
+  tested claim if succeeds and any cell in cells { cell <= 0.0 } {
     result.legend.scale.kind != :logarithmic
   }
 
@@ -31,7 +49,9 @@ pub fn colorize_f32(cells: [F32], width: Int, height: Int, palette: Palette) -> 
 }
 
 pub fn colorize_int(cells: [Int], width: Int, height: Int, palette: Palette) -> Heatmap {
-  claim if succeeds and any cell in cells { cell <= 0 } { result.legend.scale.kind != :logarithmic }
+  tested claim if succeeds and any cell in cells { cell <= 0 } {
+    result.legend.scale.kind != :logarithmic
+  }
 
   heatmap.colorize(cells, width, height, palette)
 }

@@ -25,7 +25,7 @@ pub fn paint_on<N: Number>(cells: [N], scale: Scale, palette: Palette) -> Painte
 
 // Paints on the scale that `choose_scale` would choose.
 pub fn choose_and_paint<N: Number>(cells: [N], palette: Palette) -> Painted {
-  claim if result.scale.kind is :logarithmic {
+  tested claim if result.scale.kind is :logarithmic {
     every cell in cells { not F64(cell) <= 0.0 }
   }
 
