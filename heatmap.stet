@@ -4,8 +4,8 @@
 
 pub module
 
-import ./src/grid
 import ./src/choice
+import ./src/grid
 import ./src/legend
 import ./src/legend_picture
 import ./src/paint as painting

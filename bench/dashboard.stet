@@ -1,7 +1,6 @@
 // Times a dashboard that refreshes 50 times. Each refresh colors five large grids and forty panels,
 // of five sorts, and draws their legends. The checksum covers all that the last refresh made.
 
-import arrays
 import colors
 import heatmap { Heatmap, Palette, Picture }
 import random { Rng }
@@ -78,8 +77,8 @@ fn main() {
 
   Console.print("ms a refresh      grid  8 panels")
   for sort, name in sorts {
-    [large, small] = arrays.map(seconds, row => (row[sort] * 1e3 / F64(refreshes)).to_fixed(2))
-    Console.print("{name.pad_end(12)}{large.pad_start(10)}{small.pad_start(10)}")
+    times = seconds.map(row => (row[sort] * 1e3 / F64(refreshes)).to_fixed(2).pad_start(10))
+    Console.print("{name.pad_end(12)}{times.join("")}")
   }
 
   total = seconds[0].sum() + seconds[1].sum()
