@@ -99,7 +99,16 @@ pub fn paint_sparse_block<N: Number>(
 
 simd fn fill(edit rgba: [u8], pixel: u32) {
   simd512.enable()
-  for i in 0..rgba.size / 4 { rgba.store_le32(i * 4, pixel) }
+  rows = rgba.size / 4 / lanes
+  for step in 0..rows {
+    at = interleaved(step, rows) * lanes
+
+    // There's nothing to compute, so this gets through a row sooner, and has to ask further ahead.
+    for k in 0..lanes by 16 { rgba.prefetch((at + 2 * prefetch_distance + k) * 4) }
+    for k in 0..lanes { rgba.store_le32((at + k) * 4, pixel) }
+  }
+
+  for i in rows * lanes..rgba.size / 4 { rgba.store_le32(i * 4, pixel) }
 }
 
 inline fn paint_by<N: Number>(
