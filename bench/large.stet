@@ -52,6 +52,7 @@ fn main() {
 
   var skewed = noise.map(x => max((x * 3.0).exp(), 5e-324))
   check(skewed, :logarithmic, palette)
+  check(skewed.map(x => max(x * 1e-308, 5e-324)), :logarithmic, palette)
   skewed[rng.below(skewed.size)] = 0.0
   check(skewed, :straight, palette)
 

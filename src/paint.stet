@@ -8,7 +8,7 @@ import ./blocks { block_size, interleaved, prefetch_distance }
 import ./legend { Legend }
 import ./palette { Code, Palette, above_code, below_code, missing_code }
 import ./ramp
-import ./ruler { Even, Logarithmic, Ruler }
+import ./ruler { Even, Head, Logarithmic, Ruler }
 import ./scale { Scale }
 import ./sparse { Block }
 
@@ -73,7 +73,18 @@ pub simd fn paint_block<N: Number>(
   simd.enable_gathers()
   match measure.spacing {
     :even(even) => paint_by(cells, palette, edit rgba, value => even_code(value, measure, even))
-    :logarithmic(log) => paint_by(cells, palette, edit rgba, value => log_code(value, measure, log))
+
+    // A tiny value falls off this scale, so its head doesn't matter.
+    :logarithmic(log) if measure.low >= F64.smallest_normal() => {
+      paint_by(cells, palette, edit rgba, value => {
+        log_code(value, ruler.head_of_normal(value), measure, log)
+      })
+    }
+    :logarithmic(log) => {
+      paint_by(cells, palette, edit rgba, value => {
+        log_code(value, ruler.head_of(value), measure, log)
+      })
+    }
   }
 }
 
@@ -172,8 +183,8 @@ inline fn even_code(value: F64, measure: Ruler, even: Even) -> Code {
   i32(code.to_int_clamped(missing_code, ramp.max_level))
 }
 
-inline fn log_code(value: F64, measure: Ruler, log: Logarithmic) -> Code {
-  level = i32(log.measure(ruler.head_of(value)).to_int_clamped(0, ramp.max_level))
+inline fn log_code(value: F64, head: Head, measure: Ruler, log: Logarithmic) -> Code {
+  level = i32(log.measure(head).to_int_clamped(0, ramp.max_level))
   var code = if value >= measure.low { level } else { missing_code }
   code = if value < measure.low { below_code } else { code }
   if value > measure.high { above_code } else { code }

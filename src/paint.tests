@@ -40,6 +40,12 @@ test "vector code gives the plain answer for every level of every size of palett
   expect_plain_answer(cells, Scale.covering(:straight, 0.0, 4000.0), palettes[each(0..16)])
 }
 
+test "vector code gives the plain answer on logarithmic scales near the smallest normal float" {
+  scale = Scale.covering(:logarithmic, each(5e-324, 1e-308, 2e-308, 5e-308), 1e-306)
+  cells = List.filled_by(20 * lanes + 5, i => F64.smallest_normal() * F64(i) / 64.0)
+  expect_plain_answer(cells, scale, palettes[15])
+}
+
 test "vector code gives the plain answer for other kinds of number" {
   scale = Scale.covering(each(Kind.all), 2.0, 200.0)
   expect_plain_answer(List.filled_by(256, i => u8(i)), scale, palettes[4])

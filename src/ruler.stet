@@ -100,6 +100,13 @@ pub inline fn head_of(value: F64) -> Head {
   i32(normal.bits() >> (52 - fraction_bits)) + if is_tiny { 0 } else { 64 * octave }
 }
 
+// Like `head_of`, and quicker, for a value that's at least the smallest normal float.
+pub inline fn head_of_normal(value: F64) -> Head {
+  claim if value >= F64.smallest_normal() { result == head_of(value) }
+
+  i32(value.bits() >> (52 - fraction_bits)) + 64 * octave
+}
+
 // A head is already a logarithm at each power of two, and runs straight from one to the next. This
 // adds the curve, by a polynomial for log2(1 + x) - x that's within 1 / 64,000 of it.
 inline fn logarithm(head: Head) -> Logarithm {
