@@ -1,5 +1,7 @@
 // Answers a few questions about finite values in no order, in far less time than a sort would take.
 
+import masks
+
 // Returns the value that more than half of them have, if there is one.
 pub simd fn majority(values: [F64]) -> F64? {
   // Each lane holds its own vote, and then the lanes' winners vote with what's left of their leads.
@@ -60,8 +62,19 @@ simd fn lowest_times(values: [F64], sign: F64, count: Size) -> List<F64> {
   minimums[..min(values.size, columns)].sort()
   bound = minimums[count - 1]
 
-  var under = List<F64>()
-  for value in values {
+  var under = List<F64>(), at: Size = 0
+  while at + columns <= values.size {
+    row = values[at..at + columns]
+    var mask = masks.bitmask_x64(k => row[k] * sign < bound)
+    while mask != 0 {
+      under.push(row[masks.first_set_bit(mask)] * sign)
+      mask = masks.clear_first_set_bit(mask)
+    }
+
+    at += columns
+  }
+
+  for value in values[at..] {
     if value * sign < bound { under.push(value * sign) }
   }
 

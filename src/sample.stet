@@ -47,7 +47,11 @@ pub fn take_with_index<N: Number>(cells: [N]) -> (Sample, Index<N>?) {
   (Sample { background: common, values }, index)
 }
 
-fn finite_values<N: Number>(cells: [N]) -> List<F64> {
+simd fn finite_values<N: Number>(cells: [N]) -> List<F64> {
+  if cells.count(cell => F64(cell).is_finite()) == cells.size {
+    return cells.map(cell => F64(cell))
+  }
+
   var values = List.filled(cells.size, 0.0), count = 0
   for cell in cells {
     values[count] = F64(cell)
