@@ -45,6 +45,16 @@ pub type Palette {
   claim every level in 0..=@ramp.top() {
     @ramp.shade(level) != @missing and @ramp.shade(level) != @below and @ramp.shade(level) != @above
   }
+  claim @pixel(missing_code) == pixel_of(@missing)
+  claim @pixel(below_code) == pixel_of(@below) and @pixel(above_code) == pixel_of(@above)
+  claim every level in 0..=ramp.max_level {
+    @pixel(level) == pixel_of(@ramp.shade(min(level, @ramp.top())))
+  }
+
+internal spec fn Palette.pixel(self, code: Int) -> u32 { @pixels.get(code - missing_code) else 0 }
+
+// A color's four bytes in a picture, read as a little-endian number.
+pub spec fn pixel_of(color: Color) -> u32 { color.rgba.swap_bytes() }
 
 // Makes a palette of 1 to 16 colors, from the lowest value's to the highest's. Missing cells are
 // gray if that stands out from them, and each end's mark resembles that end as far as it safely
@@ -67,7 +77,7 @@ pub fn Palette.new(stops: [Color]) -> Palette fails BadPalette {
       palette.missing_code => missing
       palette.above_code => above
       palette.below_code => below
-      else => shades.shade(i + missing_code)
+      else => shades.shade(min(i + missing_code, shades.top()))
     }
 
     color.rgba.swap_bytes()

@@ -28,6 +28,19 @@ pub fn Ramp.top(self) -> Level { max(@colors.size - 1, 1) * shades_per_color }
 pub fn Ramp.color(self, index: Size) -> Color { @colors[min(index, @colors.size - 1)] }
 
 pub fn Ramp.shade(self, level: Level) -> Color {
+  spec last = @colors.size - 1
+  spec before = @colors[min(level / 256, last)]
+  spec after = @colors[min(level / 256 + 1, last)]
+
+  claim is_mix(result.red(), before.red(), after.red(), level % 256)
+  claim is_mix(result.green(), before.green(), after.green(), level % 256)
+  claim is_mix(result.blue(), before.blue(), after.blue(), level % 256)
+  claim is_mix(result.alpha(), before.alpha(), after.alpha(), level % 256)
+
+  // A ramp starts and ends on the caller's own colors.
+  claim if level == 0 { result == @colors[0] }
+  claim if level == @top() { result == @colors[last] }
+
   from = @color(level / shades_per_color)
   to = @color(level / shades_per_color + 1)
   weight = u8(level % shades_per_color)
@@ -40,6 +53,12 @@ pub fn Ramp.shade(self, level: Level) -> Color {
 // Returns the byte nearest to `weight` 256ths of the way from `from` to `to`.
 fn mix(from: u8, to: u8, weight: u8) -> u8 {
   claim min(from, to) <= result <= max(from, to)
+  claim is_mix(result, from, to, weight)
 
   u8((Int(from) * (shades_per_color - Int(weight)) + Int(to) * weight + 128) / shades_per_color)
+}
+
+// Whether `mixed` is within a half of the point that's `weight` 256ths of the way along.
+spec fn is_mix(mixed: Int, from: Int, to: Int, weight: Int) -> Bool {
+  -128 <= (mixed - from) * 256 - (to - from) * weight <= 128
 }
