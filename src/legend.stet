@@ -56,6 +56,18 @@ pub proof fn equal_values_get_identical_colors(key: Legend, a: F64, b: F64) {
   ruler.equal_values_share_a_place(key.ruler, a, b)
 }
 
+pub proof fn larger_values_get_later_shades(key: Legend, a: F64, b: F64) {
+  require key.scale.low <= a <= b <= key.scale.high
+
+  claim key.ruler.place(a) is :inside(first)
+    and key.ruler.place(b) is :inside(second)
+    and first <= second
+    and key.color_of(a) == key.palette.ramp.shade(first)
+    and key.color_of(b) == key.palette.ramp.shade(second)
+
+  ruler.levels_rise_with_values(key.ruler, a, b)
+}
+
 // Returns the bar's color at a position, for a caller who draws the legend.
 pub fn Legend.color_at(self, position: Position) -> Color {
   @palette.ramp.shade((position * F64(@ruler.top)).round().to_int() else panic("it's finite"))

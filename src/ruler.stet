@@ -3,6 +3,8 @@
 // Each step of the arithmetic keeps the order of its inputs, so a larger value never gets a lower
 // level. None of it branches, so vector code can run the same steps.
 
+part proofs/ruler
+
 import ./ramp { Level }
 import ./scale { Scale }
 
@@ -13,8 +15,9 @@ pub type Ruler {
   pub readonly high: F64,
   pub readonly top: Level,
   pub readonly spacing: Spacing,
-}
+} where is_measurable(spacing, high)
   claim if @spacing is :logarithmic(_) { @low > 0.0 }
+  claim if @spacing is :even(even) { even.origin == @low * even.zoom }
 
 pub type Spacing = even(Even) | logarithmic(Logarithmic)
 
@@ -23,6 +26,21 @@ pub type Spacing = even(Even) | logarithmic(Logarithmic)
 pub type Even { zoom: F64, origin: F64, factor: F64 }
 
 pub type Logarithmic { origin: Logarithm, factor: F32 }
+
+// Whether no step of measuring overflows. The prover can't follow `ldexp`, so each new ruler is
+// tested for this.
+fn is_measurable(spacing: Spacing, high: F64) -> Bool {
+  match spacing {
+    :even(even) => {
+      even.zoom > 0.0
+        and even.zoom.is_finite()
+        and (high * even.zoom - even.origin).is_finite()
+        and even.factor >= 0.0
+        and even.factor.is_finite()
+    }
+    :logarithmic(log) => log.factor >= 0.0 and log.factor.is_finite()
+  }
+}
 
 // Makes a ruler that puts the scale's low end at level 0, and its high end at `top`.
 pub fn Ruler.new(scale: Scale, top: Level) -> Ruler {
@@ -71,6 +89,15 @@ pub proof fn equal_values_share_a_place(ruler: Ruler, a: F64, b: F64) {
   if ruler.spacing is :even(even) { prove identical(even.measure(a), even.measure(b)) }
 }
 
+pub proof fn levels_rise_with_values(ruler: Ruler, a: F64, b: F64) {
+  require ruler.low <= a <= b <= ruler.high
+
+  claim ruler.place(a) is :inside(first) and ruler.place(b) is :inside(second) and first <= second
+
+  even_measures_rise(ruler, a, b)
+  log_measures_rise(ruler, a, b)
+}
+
 // Returns the value's level plus a half, so that dropping the fraction gives the nearest one.
 pub inline fn Even.measure(self, value: F64) -> F64 { (value * @zoom - @origin) * @factor + 0.5 }
 
@@ -108,10 +135,22 @@ pub inline fn head_of_normal(value: F64) -> Head {
 }
 
 // A head is already a logarithm at each power of two, and runs straight from one to the next. This
-// adds the curve, by a polynomial for log2(1 + x) - x that's within 1 / 64,000 of it.
-inline fn logarithm(head: Head) -> Logarithm {
-  x = F32(head & (octave - 1)) * (1.0 / F32(octave))
+// adds the curve.
+inline fn logarithm(head: Head) -> Logarithm { head + curve_at(head & (octave - 1)) }
+
+// How far a head is past a power of two.
+type Fraction = i32 where 0 <= it < octave
+
+inline fn curve_at(fraction: Fraction) -> i32 {
+  claim 0 <= result <= octave
+
+  i32(polynomial_at(fraction).to_int_clamped(0, octave))
+}
+
+// A polynomial for log2(1 + x) - x that's within 1 / 64,000 of it, times `octave`.
+inline fn polynomial_at(fraction: Fraction) -> F32 {
+  x = F32(fraction) * (1.0 / F32(octave))
   curve =
     x * (1.0 - x) * (0.441_917_03 + x * (-0.267_179_35 + x * (0.148_426_53 - x * 0.045_148_98)))
-  head + i32((curve * F32(octave)).to_int_clamped(0, octave))
+  curve * F32(octave)
 }

@@ -1,0 +1,113 @@
+// Why a larger value never gets a lower level.
+
+part of ruler
+
+proof fn even_measures_rise(ruler: Ruler, a: F64, b: F64) {
+  require ruler.low <= a <= b <= ruler.high
+
+  claim if ruler.spacing is :even(even) { 0.0 <= even.measure(a) <= even.measure(b) }
+
+  if ruler.spacing is :even(even) {
+    prove even.origin.is_finite()
+    prove even.origin <= a * even.zoom <= b * even.zoom <= ruler.high * even.zoom
+    prove 0.0
+      <= a * even.zoom - even.origin
+      <= b * even.zoom - even.origin
+      <= ruler.high * even.zoom - even.origin
+  }
+}
+
+proof fn log_measures_rise(ruler: Ruler, a: F64, b: F64) {
+  require ruler.low <= a <= b <= ruler.high
+
+  claim if ruler.spacing is :logarithmic(log) { log.measure(head_of(a)) <= log.measure(head_of(b)) }
+
+  if ruler.spacing is :logarithmic(log) {
+    heads_rise(a, b)
+    logarithms_rise(head_of(a), head_of(b))
+    steps_rise(logarithm(head_of(a)) - log.origin, logarithm(head_of(b)) - log.origin, log.factor)
+  }
+}
+
+proof fn steps_rise(a: i32, b: i32, factor: F32) {
+  require a <= b, factor >= 0.0, factor.is_finite()
+
+  claim F32(a) * factor + 0.5 <= F32(b) * factor + 0.5
+
+  prove F32(a) <= F32(b)
+  prove F32(a).is_finite() and F32(b).is_finite()
+  prove F32(a) * factor <= F32(b) * factor
+}
+
+proof fn heads_rise(a: F64, b: F64) {
+  require 0.0 < a <= b
+
+  claim head_of(a) <= head_of(b)
+
+  spec least = F64.smallest_normal()
+  spec boost = 18_446_744_073_709_551_616.0
+  prove a.bits() <= b.bits()
+  prove 0.0 < a * boost <= b * boost
+  prove (a * boost).bits() <= (b * boost).bits()
+  if a < least <= b {
+    products_rise(a, least, boost)
+    prove (least * boost).bits() == 65 << 52
+    prove (a * boost).bits() <= 65 << 52
+    prove b.bits() >= 1 << 52
+  }
+}
+
+proof fn products_rise(a: F64, b: F64, factor: F64) {
+  require 0.0 < a <= b, factor >= 1.0, factor.is_finite()
+
+  claim (a * factor).bits() <= (b * factor).bits()
+
+  prove 0.0 < a * factor <= b * factor
+}
+
+proof fn logarithms_rise(a: Head, b: Head) {
+  require a <= b
+  decreases b - a
+
+  claim logarithm(a) <= logarithm(b)
+
+  if a < b {
+    next_logarithm_is_no_lower(a)
+    logarithms_rise(a + 1, b)
+  }
+}
+
+proof fn next_logarithm_is_no_lower(head: Head) {
+  require head < max_head
+
+  claim logarithm(head) <= logarithm(head + 1)
+
+  curve_is_gentle(head % octave)
+  prove head & (octave - 1) == head % octave
+  prove (head + 1) & (octave - 1) == (head % octave + 1) % octave
+}
+
+// The curve never falls by more than a head rises, even at the start of the next octave.
+proof fn curve_is_gentle(fraction: Fraction) {
+  claim curve_at(fraction) <= curve_at((fraction + 1) % octave) + 1
+
+  if fraction + 1 < octave {
+    polynomial_is_gentle(fraction)
+    truncating_loses_one(polynomial_at(fraction), polynomial_at(fraction + 1))
+  } else {
+    prove curve_at(octave - 1) <= 1
+  }
+}
+
+proof fn polynomial_is_gentle(fraction: Fraction) {
+  require fraction + 1 < octave
+
+  claim polynomial_at(fraction) - polynomial_at(fraction + 1) <= 0.9
+  claim polynomial_at(fraction).abs() <= 1e6, polynomial_at(fraction + 1).abs() <= 1e6
+}
+
+proof fn truncating_loses_one(a: F32, b: F32) {
+  require a.abs() <= 1e6, b.abs() <= 1e6, a - b <= 0.9
+
+  claim a.to_int_clamped(0, octave) <= b.to_int_clamped(0, octave) + 1
+}
