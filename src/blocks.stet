@@ -14,7 +14,25 @@ pub inline fn interleaved(step: Size, rows: Size) -> Size {
   require step < rows
 
   claim result < rows
+  claim every row in 0..rows { (row == result) == (step_of(row, rows) == step) }
 
   run = rows / streams
   if step < run * streams { step % streams * run + step / streams } else { step }
+}
+
+// The step at which a row is read.
+pub spec fn step_of(row: Int, rows: Int) -> Int {
+  claim if 0 <= row < rows { 0 <= result < rows }
+
+  run = rows / streams
+  if 0 <= row < run * streams { row % run * streams + row / run } else { row }
+}
+
+pub proof fn each_row_is_read_once(row: Size, rows: Size) {
+  require row < rows
+
+  claim 0 <= step_of(row, rows) < rows
+  claim every step in 0..rows {
+    (interleaved(step, rows) == row) == (step == step_of(row, rows))
+  }
 }
