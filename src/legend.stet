@@ -73,7 +73,7 @@ pub fn Legend.color_at(self, position: Position) -> Color {
   @palette.ramp.shade((position * F64(@ruler.top)).round().to_int() else panic("it's finite"))
 }
 
-fn color_for(value: F64, measure: Ruler, palette: Palette) -> Color {
+pub fn color_for(value: F64, measure: Ruler, palette: Palette) -> Color {
   match measure.place(value) {
     :missing => palette.missing
     :below => palette.below

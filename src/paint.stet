@@ -5,8 +5,8 @@
 import cpu/simd
 import cpu/simd512
 import ./blocks { block_size, interleaved, prefetch_distance }
-import ./legend { Legend }
-import ./palette { Code, Palette, above_code, below_code, missing_code }
+import ./legend { Legend, color_for }
+import ./palette { Code, Palette, above_code, below_code, missing_code, pixel_of }
 import ./ramp
 import ./ruler { Even, Head, Logarithmic, Ruler }
 import ./scale { Scale }
@@ -177,6 +177,12 @@ inline fn total(counts: [u32; lanes]) -> Int {
 }
 
 inline fn even_code(value: F64, measure: Ruler, even: Even) -> Code {
+  claim if identical(measure.spacing, :even(even)) { is_code_for(result, value, measure) }
+
+  proof if measure.low <= value <= measure.high {
+    ruler.even_measure_is_not_negative(measure, value)
+  }
+
   var code = even.measure(value)
   code = if value < measure.low { F64(below_code) } else { code }
   code = if value > measure.high { F64(above_code) } else { code }
@@ -184,8 +190,35 @@ inline fn even_code(value: F64, measure: Ruler, even: Even) -> Code {
 }
 
 inline fn log_code(value: F64, head: Head, measure: Ruler, log: Logarithmic) -> Code {
+  claim if identical(measure.spacing, :logarithmic(log))
+      and (head == ruler.head_of(value) or not value >= measure.low) {
+    is_code_for(result, value, measure)
+  }
+
   level = i32(log.measure(head).to_int_clamped(0, ramp.max_level))
   var code = if value >= measure.low { level } else { missing_code }
   code = if value < measure.low { below_code } else { code }
   if value > measure.high { above_code } else { code }
+}
+
+// Whether a code stands for the place that the ruler gives a value. It may be past the ruler's top,
+// since the palette's table repeats its last color from there on.
+spec fn is_code_for(code: Int, value: F64, measure: Ruler) -> Bool {
+  match measure.place(value) {
+    :missing => code == missing_code
+    :below => code == below_code
+    :above => code == above_code
+    :inside(level) => code >= 0 and min(code, measure.top) == level
+  }
+}
+
+pub proof fn code_picks_the_legends_color(
+  code: Code,
+  value: F64,
+  measure: Ruler,
+  palette: Palette,
+) {
+  require measure.top == palette.ramp.top(), is_code_for(code, value, measure)
+
+  claim palette.pixel(code) == pixel_of(color_for(value, measure, palette))
 }

@@ -16,6 +16,7 @@ pub type Ruler {
   pub readonly top: Level,
   pub readonly spacing: Spacing,
 } where is_measurable(spacing, high)
+  claim @low < @high
   claim if @spacing is :logarithmic(_) { @low > 0.0 }
   claim if @spacing is :even(even) { even.origin == @low * even.zoom }
 
@@ -96,6 +97,14 @@ pub proof fn levels_rise_with_values(ruler: Ruler, a: F64, b: F64) {
 
   even_measures_rise(ruler, a, b)
   log_measures_rise(ruler, a, b)
+}
+
+pub proof fn even_measure_is_not_negative(ruler: Ruler, value: F64) {
+  require ruler.low <= value <= ruler.high
+
+  claim if ruler.spacing is :even(even) { even.measure(value) >= 0.0 }
+
+  even_measures_rise(ruler, value, value)
 }
 
 // Returns the value's level plus a half, so that dropping the fraction gives the nearest one.
