@@ -85,7 +85,16 @@ pub fn draw_legend(key: Legend, style: LegendStyle = LegendStyle {}) -> Picture 
 pub fn paint<N: Number>(cells: [N], scale: Scale, palette: Palette, edit rgba: [u8]) -> Counts {
   require rgba.size == cells.size * 4
 
+  claim if Legend.new(scale, palette) returns key {
+    every i, cell in cells { rgba.load_be32(i * 4) == key.color_of(F64(cell)).rgba }
+  }
+
   claim never allocates
 
-  painting.paint(cells, scale, palette, edit rgba)
+  counts = painting.paint(cells, scale, palette, edit rgba)
+  proof if Legend.new(scale, palette) returns key {
+    painting.painted_cells_match_the_legend(rgba, cells, key)
+  }
+
+  counts
 }

@@ -19,6 +19,7 @@ pub type Legend {
   pub readonly ticks: List<Tick>,
   ruler: Ruler,
 }
+  claim identical(@ruler, Ruler.new(@scale, @palette.ramp.top()))
   claim @ruler.top == @palette.ramp.top()
   claim @ruler.low == @scale.low and @ruler.high == @scale.high
   claim every tick in @ticks { tick.color == color_for(tick.value, @ruler, @palette) }
@@ -41,6 +42,7 @@ pub fn Legend.new(scale: Scale, palette: Palette) -> Legend {
 
 // Returns the color of every cell that holds this value.
 pub fn Legend.color_of(self, value: F64) -> Color {
+  claim result == color_for(value, Ruler.new(@scale, @palette.ramp.top()), @palette)
   claim (result == @palette.missing) == value.is_nan()
   claim (result == @palette.below) == (value < @scale.low)
   claim (result == @palette.above) == (value > @scale.high)

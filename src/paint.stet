@@ -2,9 +2,11 @@
 //
 // Each cell is read once and turned into a code, which picks its pixel from the palette's table.
 
+part proofs/paint
+
 import cpu/simd
 import cpu/simd512
-import ./blocks { block_size, interleaved, prefetch_distance }
+import ./blocks { block_size, interleaved, prefetch_distance, step_of }
 import ./legend { Legend, color_for }
 import ./palette { Code, Palette, above_code, below_code, missing_code, pixel_of }
 import ./ramp
@@ -15,6 +17,36 @@ import ./sparse { Block }
 // How many cells fell off the low end, fell off the high end, and held NaN.
 pub data Counts { below: Int = 0, above: Int = 0, missing: Int = 0 }
 
+// Whether each cell's four bytes hold the color that the legend gives its value.
+pub spec fn is_painted<N: Number>(
+  rgba: [u8],
+  cells: [N],
+  measure: Ruler,
+  palette: Palette,
+) -> Bool {
+  rgba.size == cells.size * 4 and every i in 0..cells.size {
+    pixel_at(rgba, i) == pixel_for(F64(cells[i]), measure, palette)
+  }
+}
+
+pub spec fn pixel_at(rgba: [u8], i: Int) -> u32 {
+  if 0 <= i < rgba.size / 4 { rgba.load_le32(i * 4) } else { 0 }
+}
+
+pub spec fn pixel_for(value: F64, measure: Ruler, palette: Palette) -> u32 {
+  opaque
+
+  pixel_of(color_for(value, measure, palette))
+}
+
+pub proof fn painted_cells_match_the_legend<N: Number>(rgba: [u8], cells: [N], key: Legend) {
+  require is_painted(rgba, cells, Ruler.new(key.scale, key.palette.ramp.top()), key.palette)
+
+  claim every i, cell in cells { rgba.load_be32(i * 4) == key.color_of(F64(cell)).rgba } by {
+    pixel_matches_the_legend(rgba, i, F64(cell), key)
+  }
+}
+
 // The number of cells that are colored at once.
 const lanes = 32
 
@@ -22,11 +54,14 @@ const lanes = 32
 pub fn paint<N: Number>(cells: [N], scale: Scale, palette: Palette, edit rgba: [u8]) -> Counts {
   require rgba.size == cells.size * 4
 
+  claim is_painted(rgba, cells, Ruler.new(scale, palette.ramp.top()), palette)
   tested claim same as plain_paint
 
   measure = Ruler.new(scale, palette.ramp.top())
   var counts = Counts {}
   for start in 0..cells.size by block_size {
+    invariant is_painted(rgba[..start * 4], cells[..start], measure, palette)
+
     end = min(start + block_size, cells.size)
     counts =
       counts.plus(paint_block(cells[start..end], measure, palette, edit rgba[start * 4..end * 4]))
@@ -68,20 +103,24 @@ pub simd fn paint_block<N: Number>(
   edit rgba: [u8],
 ) -> Counts {
   require rgba.size == cells.size * 4, cells.size <= block_size
+  proved require measure.top == palette.ramp.top()
+
+  claim is_painted(rgba, cells, measure, palette)
 
   simd512.enable()
   simd.enable_gathers()
   match measure.spacing {
-    :even(even) => paint_by(cells, palette, edit rgba, value => even_code(value, measure, even))
+    :even(even) =>
+      paint_by(cells, measure, palette, edit rgba, value => even_code(value, measure, even))
 
     // A tiny value falls off this scale, so its head doesn't matter.
     :logarithmic(log) if measure.low >= F64.smallest_normal() => {
-      paint_by(cells, palette, edit rgba, value => {
+      paint_by(cells, measure, palette, edit rgba, value => {
         log_code(value, ruler.head_of_normal(value), measure, log)
       })
     }
     :logarithmic(log) => {
-      paint_by(cells, palette, edit rgba, value => {
+      paint_by(cells, measure, palette, edit rgba, value => {
         log_code(value, ruler.head_of(value), measure, log)
       })
     }
@@ -97,6 +136,7 @@ pub fn paint_sparse_block<N: Number>(
   edit rgba: [u8],
 ) -> Counts {
   require block.cells.size <= min(rgba.size / 4, block_size)
+  proved require measure.top == palette.ramp.top()
 
   var pixel = [u8(0); 4]
   one = paint_block([common], measure, palette, edit pixel)
@@ -124,16 +164,33 @@ simd fn fill(edit rgba: [u8], pixel: u32) {
 
 inline fn paint_by<N: Number>(
   cells: [N],
+  _measure: Ruler,
   palette: Palette,
   edit rgba: [u8],
   code_of: pure fn(F64) -> Code,
 ) -> Counts {
   require rgba.size == cells.size * 4, cells.size <= block_size
+  proved require _measure.top == palette.ramp.top()
+  proved require every cell in cells { is_code_for(code_of(F64(cell)), F64(cell), _measure) }
+
+  claim is_painted(rgba, cells, _measure, palette)
+
+  prove every i in 0..cells.size {
+    palette.pixel(code_of(F64(cells[i]))) == pixel_for(F64(cells[i]), _measure, palette)
+  } by {
+    code_picks_the_legends_color(code_of(F64(cells[i])), F64(cells[i]), _measure, palette)
+  }
 
   pixels = palette.pixels[..]
   var below = [u32(0); lanes], above = [u32(0); lanes], missing = [u32(0); lanes]
   rows = cells.size / lanes
   for step in 0..rows {
+    invariant every i in 0..rows * lanes {
+      if step_of(i / lanes, rows) < step {
+        pixel_at(rgba, i) == pixel_for(F64(cells[i]), _measure, palette)
+      }
+    }
+
     at = interleaved(step, rows) * lanes
     for k in 0..lanes by 8 { cells.prefetch(at + prefetch_distance + k) }
     for k in 0..lanes by 16 { rgba.prefetch((at + prefetch_distance + k) * 4) }
@@ -142,7 +199,16 @@ inline fn paint_by<N: Number>(
     for k in 0..lanes { values[k] = F64(cells[at + k]) }
     for k in 0..lanes { codes[k] = code_of(values[k]) }
     for k in 0..lanes { row[k] = pixels[codes[k] - missing_code] }
-    for k in 0..lanes { rgba.store_le32((at + k) * 4, row[k]) }
+    prove every k in 0..lanes { codes[k] == code_of(F64(cells[at + k])) }
+    prove every k in 0..lanes { row[k] == pixel_for(F64(cells[at + k]), _measure, palette) }
+    spec before = rgba
+    for k in 0..lanes {
+      invariant every i in 0..cells.size {
+        pixel_at(rgba, i) == if at <= i < at + k { row[i - at] } else { pixel_at(before, i) }
+      }
+
+      set_pixel(edit rgba, at + k, row[k])
+    }
 
     // A block is too small for these to wrap, and a guard would keep them out of vectors.
     for k in 0..lanes {
@@ -160,14 +226,28 @@ inline fn paint_by<N: Number>(
 
   var counts = Counts { below: total(below), above: total(above), missing: total(missing) }
   for i in rows * lanes..cells.size {
+    invariant every j in 0..i {
+      pixel_at(rgba, j) == pixel_for(F64(cells[j]), _measure, palette)
+    }
+
     code = code_of(F64(cells[i]))
-    rgba.store_le32(i * 4, pixels[code - missing_code])
+    set_pixel(edit rgba, i, pixels[code - missing_code])
     counts.below += Int(code == below_code)
     counts.above += Int(code == above_code)
     counts.missing += Int(code == missing_code)
   }
 
   counts
+}
+
+inline fn set_pixel(edit rgba: [u8], at: Int, pixel: u32) {
+  require 0 <= at, at * 4 + 4 <= rgba.size
+
+  claim every i in 0..rgba.size / 4 {
+    pixel_at(rgba, i) == if i == at { pixel } else { pixel_at(old rgba, i) }
+  }
+
+  rgba.store_le32(at * 4, pixel)
 }
 
 inline fn total(counts: [u32; lanes]) -> Int {
@@ -204,21 +284,12 @@ inline fn log_code(value: F64, head: Head, measure: Ruler, log: Logarithmic) -> 
 // Whether a code stands for the place that the ruler gives a value. It may be past the ruler's top,
 // since the palette's table repeats its last color from there on.
 spec fn is_code_for(code: Int, value: F64, measure: Ruler) -> Bool {
+  opaque
+
   match measure.place(value) {
     :missing => code == missing_code
     :below => code == below_code
     :above => code == above_code
     :inside(level) => code >= 0 and min(code, measure.top) == level
   }
-}
-
-pub proof fn code_picks_the_legends_color(
-  code: Code,
-  value: F64,
-  measure: Ruler,
-  palette: Palette,
-) {
-  require measure.top == palette.ramp.top(), is_code_for(code, value, measure)
-
-  claim palette.pixel(code) == pixel_of(color_for(value, measure, palette))
 }
