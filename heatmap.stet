@@ -89,6 +89,9 @@ pub fn paint<N: Number>(cells: [N], scale: Scale, palette: Palette, edit rgba: [
     every i, cell in cells { rgba.load_be32(i * 4) == key.color_of(F64(cell)).rgba }
   }
 
+  claim result.below == cells.count(cell => F64(cell) < scale.low)
+  claim result.above == cells.count(cell => F64(cell) > scale.high)
+  claim result.missing == cells.count(cell => F64(cell).is_nan())
   claim never allocates
 
   counts = painting.paint(cells, scale, palette, edit rgba)

@@ -29,6 +29,13 @@ pub spec fn is_painted<N: Number>(
   }
 }
 
+// Whether the counts are exactly those of these cells.
+pub spec fn is_counted<N: Number>(counts: Counts, cells: [N], low: F64, high: F64) -> Bool {
+  counts.below == cells.count(cell => F64(cell) < low)
+    and counts.above == cells.count(cell => F64(cell) > high)
+    and counts.missing == cells.count(cell => F64(cell).is_nan())
+}
+
 pub spec fn pixel_at(rgba: [u8], i: Int) -> u32 {
   if 0 <= i < rgba.size / 4 { rgba.load_le32(i * 4) } else { 0 }
 }
@@ -55,12 +62,14 @@ pub fn paint<N: Number>(cells: [N], scale: Scale, palette: Palette, edit rgba: [
   require rgba.size == cells.size * 4
 
   claim is_painted(rgba, cells, Ruler.new(scale, palette.ramp.top()), palette)
+  claim is_counted(result, cells, scale.low, scale.high)
   tested claim same as plain_paint
 
   measure = Ruler.new(scale, palette.ramp.top())
   var counts = Counts {}
   for start in 0..cells.size by block_size {
     invariant is_painted(rgba[..start * 4], cells[..start], measure, palette)
+    invariant is_counted(counts, cells[..start], scale.low, scale.high)
 
     end = min(start + block_size, cells.size)
     counts =
@@ -106,6 +115,7 @@ pub simd fn paint_block<N: Number>(
   proved require measure.top == palette.ramp.top()
 
   claim is_painted(rgba, cells, measure, palette)
+  claim is_counted(result, cells, measure.low, measure.high)
 
   simd512.enable()
   simd.enable_gathers()
@@ -174,9 +184,13 @@ inline fn paint_by<N: Number>(
   proved require every cell in cells { is_code_for(code_of(F64(cell)), F64(cell), _measure) }
 
   claim is_painted(rgba, cells, _measure, palette)
+  claim is_counted(result, cells, _measure.low, _measure.high)
+
+  spec marks = cells.map(cell => mark_of(F64(cell), _measure))
 
   prove every i in 0..cells.size {
     palette.pixel(code_of(F64(cells[i]))) == pixel_for(F64(cells[i]), _measure, palette)
+      and min(code_of(F64(cells[i])), 0) == marks[i]
   } by {
     code_picks_the_legends_color(code_of(F64(cells[i])), F64(cells[i]), _measure, palette)
   }
@@ -190,6 +204,10 @@ inline fn paint_by<N: Number>(
         pixel_at(rgba, i) == pixel_for(F64(cells[i]), _measure, palette)
       }
     }
+
+    invariant is_tally(below, marks, below_code, step)
+    invariant is_tally(above, marks, above_code, step)
+    invariant is_tally(missing, marks, missing_code, step)
 
     at = interleaved(step, rows) * lanes
     for k in 0..lanes by 8 { cells.prefetch(at + prefetch_distance + k) }
@@ -210,18 +228,16 @@ inline fn paint_by<N: Number>(
       set_pixel(edit rgba, at + k, row[k])
     }
 
-    // A block is too small for these to wrap, and a guard would keep them out of vectors.
-    for k in 0..lanes {
-      below[k] +%= if codes[k] == below_code { 1 } else { 0 }
-    }
+    tally(edit below, codes, below_code)
+    tally(edit above, codes, above_code)
+    tally(edit missing, codes, missing_code)
+    proof a_step_adds_its_row(marks, codes, step)
+  }
 
-    for k in 0..lanes {
-      above[k] +%= if codes[k] == above_code { 1 } else { 0 }
-    }
-
-    for k in 0..lanes {
-      missing[k] +%= if codes[k] == missing_code { 1 } else { 0 }
-    }
+  proof {
+    whole_tally_is_the_count(below, marks, below_code)
+    whole_tally_is_the_count(above, marks, above_code)
+    whole_tally_is_the_count(missing, marks, missing_code)
   }
 
   var counts = Counts { below: total(below), above: total(above), missing: total(missing) }
@@ -230,6 +246,10 @@ inline fn paint_by<N: Number>(
       pixel_at(rgba, j) == pixel_for(F64(cells[j]), _measure, palette)
     }
 
+    invariant counts.below == marks[..i].count_of(below_code)
+    invariant counts.above == marks[..i].count_of(above_code)
+    invariant counts.missing == marks[..i].count_of(missing_code)
+
     code = code_of(F64(cells[i]))
     set_pixel(edit rgba, i, pixels[code - missing_code])
     counts.below += Int(code == below_code)
@@ -237,6 +257,7 @@ inline fn paint_by<N: Number>(
     counts.missing += Int(code == missing_code)
   }
 
+  proof marks_count_the_cells(marks, cells, _measure)
   counts
 }
 
@@ -250,7 +271,23 @@ inline fn set_pixel(edit rgba: [u8], at: Int, pixel: u32) {
   rgba.store_le32(at * 4, pixel)
 }
 
+// Adds one to the count of each lane that has this code.
+inline fn tally(edit counts: [u32; lanes], codes: [Code; lanes], code: Code) {
+  proved require counts.sum() <= block_size
+
+  claim counts.sum() == (old counts).sum() + codes.count_of(code)
+
+  // A block is too small for these to wrap, and a guard would keep them out of vectors.
+  for k in 0..lanes {
+    invariant counts.sum() == (old counts).sum() + codes[..k].count_of(code)
+
+    counts[k] +%= if codes[k] == code { 1 } else { 0 }
+  }
+}
+
 inline fn total(counts: [u32; lanes]) -> Int {
+  claim result == counts.sum()
+
   var sum = 0
   for k in 0..lanes { sum += counts[k] }
   sum

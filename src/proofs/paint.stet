@@ -6,6 +6,7 @@ proof fn code_picks_the_legends_color(code: Code, value: F64, measure: Ruler, pa
   require measure.top == palette.ramp.top(), is_code_for(code, value, measure)
 
   claim palette.pixel(code) == pixel_for(value, measure, palette)
+  claim min(code, 0) == mark_of(value, measure)
 }
 
 proof fn pixel_matches_the_legend(rgba: [u8], i: Int, value: F64, key: Legend) {
@@ -27,4 +28,87 @@ proof fn swapped_bytes_load_back(bytes: [u8], at: Int, word: u32) {
 
   loads_32(bytes, at)
   prove word.swap_bytes().swap_bytes() == word by bits
+}
+
+// The code of a value that's off the scale, or else 0.
+spec fn mark_of(value: F64, measure: Ruler) -> Int {
+  opaque
+
+  if value.is_nan() { return missing_code }
+  if value < measure.low { below_code } else if value > measure.high { above_code } else { 0 }
+}
+
+proof fn marks_count_the_cells<N: Number>(marks: [Int], cells: [N], measure: Ruler) {
+  require marks.size == cells.size
+  require every i in 0..cells.size { marks[i] == mark_of(F64(cells[i]), measure) }
+
+  claim marks.count_of(below_code) == cells.count(cell => F64(cell) < measure.low)
+  claim marks.count_of(above_code) == cells.count(cell => F64(cell) > measure.high)
+  claim marks.count_of(missing_code) == cells.count(cell => F64(cell).is_nan())
+
+  if cells.size > 0 {
+    last = cells.size - 1
+    marks_count_the_cells(marks[..last], cells[..last], measure)
+    unfold mark_of(F64(cells[last]), measure)
+  }
+}
+
+// Whether the lanes have counted a mark in just the rows that the first `steps` steps read.
+spec fn is_tally(counts: [u32; lanes], marks: [Int], mark: Int, steps: Int) -> Bool {
+  counts.sum() == count_read(marks, mark, steps) and counts.sum() <= steps * lanes
+}
+
+spec fn count_read(marks: [Int], mark: Int, steps: Int) -> Int {
+  opaque
+
+  claim if steps == 0 { result == 0 }
+
+  range_list(0, marks.size / lanes).sum(row => count_if_read(marks, mark, steps, row))
+}
+
+spec fn count_if_read(marks: [Int], mark: Int, steps: Int, row: Int) -> Int {
+  if step_of(row, marks.size / lanes) < steps { row_of(marks, row).count_of(mark) } else { 0 }
+}
+
+spec fn row_of(marks: [Int], row: Int) -> [Int] {
+  if 0 <= row < marks.size / lanes { marks[row * lanes..row * lanes + lanes] } else { [] }
+}
+
+proof fn a_step_adds_its_row(marks: [Int], codes: [Code; lanes], step: Size) {
+  spec rows = marks.size / lanes
+
+  require marks.size <= block_size, step < rows
+  require every k in 0..lanes {
+    min(codes[k], 0) == marks[interleaved(step, rows) * lanes + k]
+  }
+
+  claim every mark: Code {
+    if mark < 0 {
+      count_read(marks, mark, step + 1) == count_read(marks, mark, step) + codes.count_of(mark)
+    }
+  } by {
+    row = interleaved(step, rows)
+    sum_differs_at(
+      range_list(0, rows),
+      row,
+      each => count_if_read(marks, mark, step + 1, each),
+      each => count_if_read(marks, mark, step, each),
+    )
+    prove every n in 0..=lanes {
+      codes[..n].count_of(mark) == row_of(marks, row)[..n].count_of(mark)
+    }
+  }
+}
+
+proof fn whole_tally_is_the_count(counts: [u32; lanes], marks: [Int], mark: Int) {
+  spec rows = marks.size / lanes
+
+  require is_tally(counts, marks, mark, rows)
+
+  claim counts.sum() == marks[..rows * lanes].count_of(mark)
+
+  prove every n in 0..=rows {
+    range_list(0, n).sum(row => count_if_read(marks, mark, rows, row))
+      == marks[..n * lanes].count_of(mark)
+  }
 }
