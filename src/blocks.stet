@@ -3,6 +3,13 @@
 // A block is about ten microseconds' work, which is enough to hand to a thread.
 pub const block_size = 1 << 14
 
+// The cells of one block. The last may be short.
+pub spec fn block_at<N: Number>(cells: [N], number: Int) -> [N] {
+  cells[
+    (number * block_size).clamp(0, cells.size)..((number + 1) * block_size).clamp(0, cells.size)
+  ]
+}
+
 // Reading memory takes longer than any of the arithmetic, so cells are asked for this far ahead.
 pub const prefetch_distance = 128
 

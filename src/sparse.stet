@@ -1,9 +1,11 @@
 // Finds the cells that matter in a grid that's nearly all missing, or nearly all one value.
 
+part proofs/sparse
+
 import masks
 import parallel
 import cpu/simd512
-import ./blocks { block_size, interleaved, prefetch_distance }
+import ./blocks { block_at, block_size, interleaved, prefetch_distance, step_of }
 
 // A grid's finite cells, apart from those that hold `common`, which is its background or else NaN.
 pub data Index<N: Number> { common: F64, blocks: List<Block<N>> }
@@ -17,8 +19,37 @@ pub data Block<N: Number> {
   is_complete: Bool,
 }
 
+pub spec fn is_index_of<N: Number>(index: Index<N>, cells: [N]) -> Bool {
+  index.blocks.size == cells.size.ceil_div(block_size) and every i in 0..index.blocks.size {
+    is_block_of(index.blocks[i], block_at(cells, i), index.common)
+  }
+}
+
+// Whether a block lists just the cells that it should, and is only complete if it has no others.
+pub spec fn is_block_of<N: Number>(block: Block<N>, cells: [N], common: F64) -> Bool {
+  opaque
+
+  block.cells.size == block.offsets.size
+    and is_rising(block.offsets)
+    and (every j, at in block.offsets { at < cells.size and identical(block.cells[j], cells[at]) })
+    and (every at in 0..cells.size { block.offsets.has(at) == is_wanted(cells[at], common) })
+    and (every at in 0..cells.size {
+      if block.is_complete { block.offsets.has(at) or is_alike(F64(cells[at]), common) }
+    })
+}
+
+pub spec fn is_alike(a: F64, b: F64) -> Bool { a == b or (a.is_nan() and b.is_nan()) }
+
+pub spec fn is_rising(offsets: [Int]) -> Bool {
+  every j in 0..offsets.size {
+    every i in 0..j { offsets[i] < offsets[j] }
+  }
+}
+
 // The background is a cell and not an F64, since a vector can compare more narrow cells at once.
 pub fn index_of<N: Number>(cells: [N], background: N?) -> Index<N> {
+  claim is_index_of(result, cells)
+
   found = parallel.filled_by(cells.size.ceil_div(block_size), i => {
     index_block(cells.chunk_up_to(i, block_size), background)
   })
@@ -32,58 +63,104 @@ const row_size = 64
 simd fn index_block<N: Number>(cells: [N], background: N?) -> Block<N> {
   require cells.size <= block_size
 
+  claim is_block_of(result, cells, if background is some(cell) { F64(cell) } else { F64.nan() })
+
   simd512.enable()
   var all_rows = [u64(0); block_size / row_size]
   edit rows = all_rows[..cells.size.ceil_div(row_size)]
-  (common, differing) = if background is some(same) {
+  (common, is_all_marked) = if background is some(same) {
     (F64(same), mark(cells, edit rows, cell => cell != same))
   } else {
     (F64.nan(), mark(cells, edit rows, cell => cell == cell))
+  }
+
+  prove every at in 0..cells.size {
+    if is_wanted(cells[at], common) { is_marked(rows, at) }
+  }
+
+  prove every at in 0..cells.size {
+    if is_all_marked { is_marked(rows, at) or is_alike(F64(cells[at]), common) }
   }
 
   var offsets = offsets_of(rows)
   var listed = offsets.map(offset => cells[offset])
 
   // An infinity may be left, or a large integer that's the same F64 as the background.
-  if listed.count(cell => is_wanted(cell, common)) < listed.size {
+  is_all_wanted = listed.count(cell => is_wanted(cell, common)) == listed.size
+  if not is_all_wanted {
     offsets.retain(offset => is_wanted(cells[offset], common))
-    listed.retain(cell => is_wanted(cell, common))
+    listed = offsets.map(offset => cells[offset])
   }
 
-  is_complete = listed.size == differing
-  Block { offsets, cells: listed, is_complete }
+  prove is_rising(offsets)
+  prove every j, at in offsets { at < cells.size and identical(listed[j], cells[at]) }
+  prove every cell in listed { is_wanted(cell, common) }
+  prove every at in 0..cells.size { offsets.has(at) == is_wanted(cells[at], common) }
+
+  Block { offsets, cells: listed, is_complete: is_all_marked and is_all_wanted }
 }
 
 inline fn is_wanted<N: Number>(cell: N, common: F64) -> Bool {
   F64(cell).is_finite() & (F64(cell) != common)
 }
 
-// Sets the bit of each finite cell that differs, and perhaps of others that differ. Returns how
-// many cells differ.
-inline fn mark<N: Number>(cells: [N], edit rows: [u64], differs: pure fn(N) -> Bool) -> Int {
+// Sets the bit of each finite cell that differs, and perhaps of others that differ. Returns true if
+// it left none of those out.
+inline fn mark<N: Number>(cells: [N], edit rows: [u64], differs: pure fn(N) -> Bool) -> Bool {
   require rows.size == cells.size.ceil_div(row_size)
+  proved require every row in rows { row == 0 }
 
-  var differing = 0
+  claim every at in 0..rows.size * row_size {
+    if is_marked(rows, at) { at < cells.size }
+  }
+
+  claim every at, cell in cells {
+    if differs(cell) and (result or is_finite(cell)) { is_marked(rows, at) }
+  }
+
+  var is_all_marked = true
   whole_rows = cells.size / row_size
   for step in 0..whole_rows {
+    invariant every i in whole_rows..rows.size { rows[i] == 0 }
+    invariant every at in 0..whole_rows * row_size {
+      if step_of(at / row_size, whole_rows) < step
+          and differs(cells[at])
+          and (is_all_marked or is_finite(cells[at])) {
+        is_marked(rows, at)
+      }
+    }
+
     i = interleaved(step, whole_rows)
     for k in 0..row_size by 8 { cells.prefetch(i * row_size + prefetch_distance + k) }
 
     row = cells[i * row_size..i * row_size + row_size]
     var mask = masks.bitmask_x64(k => differs(row[k]))
-    differing += mask.count_ones()
 
     // A patch of infinities or of missing cells would be slow to list and then remove.
-    if mask.count_ones() > 2 * usual_count { mask &= masks.bitmask_x64(k => is_finite(row[k])) }
+    if mask.count_ones() > 2 * usual_count {
+      finite = mask & masks.bitmask_x64(k => is_finite(row[k]))
+      is_all_marked &= finite == mask
+      mask = finite
+    }
+
+    prove every k in 0..row_size {
+      if differs(row[k]) and (is_all_marked or is_finite(row[k])) { has_bit(mask, k) }
+    }
+
     rows[i] = mask
   }
 
+  spec before = rows
   for k, cell in cells[whole_rows * row_size..] {
+    invariant every i in 0..whole_rows { rows[i] == before[i] }
+    invariant whole_rows == rows.size or every j in 0..row_size {
+      has_bit(rows[whole_rows], j) == (j < k and differs(cells[whole_rows * row_size + j]))
+    }
+
     rows[whole_rows] |= u64(Int(differs(cell))) << k
-    differing += Int(differs(cell))
   }
 
-  differing
+  is_all_marked
 }
 
 // Unlike a test of the cell as an F64, this compiles to nothing for an integer.
@@ -97,24 +174,48 @@ const usual_count = 4
 inline fn offsets_of(rows: [u64]) -> List<u16> {
   require rows.size <= block_size / row_size
 
+  claim result == positions_in(rows)
+
   var offsets = List.filled(rows.sum(mask => mask.count_ones()) + usual_count, u16(0))
   var count: Size = 0
   for i, mask in rows {
-    var left = mask, at = count
-    loop {
-      edit next = offsets[at..at + usual_count]
-      for k in 0..usual_count {
-        next[k] = u16(i * row_size + masks.first_set_bit(left))
-        left = masks.clear_first_set_bit(left)
-      }
+    invariant count <= offsets.size and offsets[..count] == positions_in(rows[..i])
 
-      if left == 0 { break }
-      at += usual_count
-    }
-
+    write_offsets(mask, i * row_size, edit offsets, count)
     count += mask.count_ones()
   }
 
   offsets.truncate(count)
   offsets
+}
+
+// Writes the offset of each of a row's bits, from `start` on, and may leave garbage after them.
+inline fn write_offsets(mask: u64, first: Int, edit offsets: [u16], start: Size) {
+  spec wanted = bits_in(mask, first)
+
+  claim start + wanted.size <= offsets.size
+  claim offsets[..start + wanted.size] == (old offsets)[..start] + wanted
+
+  var left = mask, at = start
+  loop {
+    invariant start <= at <= start + wanted.size and at <= offsets.size or at == start
+    invariant bits_in(left, first) == wanted[at - start..]
+    invariant every j in 0..min(at, offsets.size) {
+      offsets[j] == if j < start { (old offsets)[j] } else { wanted[j - start] }
+    }
+
+    edit next = offsets[at..at + usual_count]
+    for k in 0..usual_count {
+      invariant bits_in(left, first) == wanted[min(at - start + k, wanted.size)..]
+      invariant every j in 0..k {
+        at - start + j >= wanted.size or next[j] == wanted[at - start + j]
+      }
+
+      next[k] = u16(first + masks.first_set_bit(left))
+      left = masks.clear_first_set_bit(left)
+    }
+
+    if left == 0 { break }
+    at += usual_count
+  }
 }
