@@ -1,14 +1,14 @@
 // Paints a whole grid, on all cores.
 
 import parallel
-import ./blocks { block_size }
+import ./blocks { block_at, block_size }
 import ./choice { Candidates }
 import ./paint as painting { Counts }
 import ./palette { Palette }
 import ./ruler { Ruler }
 import ./sample
 import ./scale { Scale }
-import ./sparse { Index }
+import ./sparse { Index, is_index_of }
 
 // The system clears a new picture's memory 2 MB at a time, as it's first written, and threads that
 // write to the same page repeat that work. So each thread starts on a band of several pages, and
@@ -48,6 +48,8 @@ pub fn choose_and_paint<N: Number>(cells: [N], palette: Palette) -> Painted {
 }
 
 fn survey<N: Number>(cells: [N]) -> (Candidates, Index<N>?) {
+  claim is_index_of(result.1, cells)
+
   (taken, index) = sample.take_with_index(cells)
   (choice.candidates_for(taken), index)
 }
@@ -66,6 +68,7 @@ fn paint_if_positive<N: Number>(
   edit rgba: [u8],
 ) -> Counts? {
   require rgba.size == cells.size * 4, scale.kind is :logarithmic
+  proved require is_index_of(index, cells)
 
   paint_checking(cells, index, scale, palette, edit rgba, blocks_per_band, (block, counts) => {
     if counts.below > 0 and choice.has_zero_or_less(block) { fail NotPositive {} }
@@ -74,7 +77,6 @@ fn paint_if_positive<N: Number>(
   }
 }
 
-// If there's an index, it has to be of these cells.
 fn paint<N: Number>(
   cells: [N],
   index: Index<N>?,
@@ -84,6 +86,7 @@ fn paint<N: Number>(
   band_blocks: Size = blocks_per_band,
 ) -> Counts {
   require rgba.size == cells.size * 4, band_blocks >= 1
+  proved require is_index_of(index, cells)
 
   paint_checking(cells, index, scale, palette, edit rgba, band_blocks, (_, _) => {})
 }
@@ -99,6 +102,7 @@ fn paint_checking<N: Number, E>(
   check: pure fn([N], Counts) fails E,
 ) -> Counts fails E {
   require rgba.size == cells.size * 4, band_blocks >= 1
+  proved require is_index_of(index, cells)
 
   measure = Ruler.new(scale, palette.ramp.top())
   band_size = band_blocks * block_size
@@ -111,8 +115,10 @@ fn paint_checking<N: Number, E>(
       block_cells = band_cells.chunk_up_to(i, block_size)
       edit block_rgba = band_rgba.chunk_up_to(i, block_size * 4)
       number = band * band_blocks + i
+      prove identical(block_cells, block_at(cells, number))
       band_counts[i] = if index is some(found) and found.blocks[number].is_complete {
         painting.paint_sparse_block(
+          block_cells,
           found.blocks[number],
           found.common,
           measure,

@@ -12,7 +12,7 @@ import ./palette { Code, Palette, above_code, below_code, missing_code, pixel_of
 import ./ramp
 import ./ruler { Even, Head, Logarithmic, Ruler }
 import ./scale { Scale }
-import ./sparse { Block }
+import ./sparse { Block, is_alike, is_block_of, is_rising }
 
 // How many cells fell off the low end, fell off the high end, and held NaN.
 pub data Counts { below: Int = 0, above: Int = 0, missing: Int = 0 }
@@ -137,39 +137,103 @@ pub simd fn paint_block<N: Number>(
   }
 }
 
-// Like `paint_block`, for a block whose cells all hold `common`, but for those that are listed.
+// Like `paint_block`, for a block whose cells all hold `common`, but for those that are listed. It
+// doesn't read `cells`.
 pub fn paint_sparse_block<N: Number>(
+  cells: [N],
   block: Block<N>,
   common: F64,
   measure: Ruler,
   palette: Palette,
   edit rgba: [u8],
 ) -> Counts {
-  require block.cells.size <= min(rgba.size / 4, block_size)
+  require rgba.size == cells.size * 4, block.cells.size <= min(cells.size, block_size)
   proved require measure.top == palette.ramp.top()
+  proved require block.is_complete, is_block_of(block, cells, common)
+
+  claim is_painted(rgba, cells, measure, palette)
+  claim is_counted(result, cells, measure.low, measure.high)
+
+  proof unfold is_block_of(block, cells, common)
 
   var pixel = [u8(0); 4]
   one = paint_block([common], measure, palette, edit pixel)
   fill(edit rgba, pixel.load_le32(0))
+  prove pixel.load_le32(0) == pixel_for(common, measure, palette)
+  prove every at in 0..cells.size {
+    block.offsets.has(at) or pixel_at(rgba, at) == pixel_for(F64(cells[at]), measure, palette)
+  } by {
+    alike_values_share_a_pixel(F64(cells[at]), common, measure, palette)
+  }
 
   var pixels = List.filled(block.cells.size * 4, u8(0))
   listed = paint_block(block.cells, measure, palette, edit pixels)
-  for i, offset in block.offsets { rgba.store_le32(Int(offset) * 4, pixels.load_le32(i * 4)) }
-  listed.plus(one.times(rgba.size / 4 - block.cells.size))
+  for i, offset in block.offsets {
+    invariant every at in 0..cells.size {
+      block.offsets[i..].has(at)
+        or pixel_at(rgba, at) == pixel_for(F64(cells[at]), measure, palette)
+    }
+
+    prove pixel_at(pixels, i) == pixel_for(F64(cells[offset]), measure, palette)
+    set_pixel(edit rgba, offset, pixels.load_le32(i * 4))
+  }
+
+  proof {
+    unlisted_cells_count_as_common(
+      cells,
+      block.offsets,
+      block.cells,
+      common,
+      value => value < measure.low,
+    )
+    unlisted_cells_count_as_common(
+      cells,
+      block.offsets,
+      block.cells,
+      common,
+      value => value > measure.high,
+    )
+    unlisted_cells_count_as_common(
+      cells,
+      block.offsets,
+      block.cells,
+      common,
+      value => value.is_nan(),
+    )
+  }
+
+  listed.plus(one.times(cells.size - block.cells.size))
 }
 
 simd fn fill(edit rgba: [u8], pixel: u32) {
+  claim every i in 0..rgba.size / 4 { pixel_at(rgba, i) == pixel }
+
   simd512.enable()
   rows = rgba.size / 4 / lanes
   for step in 0..rows {
+    invariant every i in 0..rows * lanes {
+      if step_of(i / lanes, rows) < step { pixel_at(rgba, i) == pixel }
+    }
+
     at = interleaved(step, rows) * lanes
 
     // There's nothing to compute, so this gets through a row sooner, and has to ask further ahead.
     for k in 0..lanes by 16 { rgba.prefetch((at + 2 * prefetch_distance + k) * 4) }
-    for k in 0..lanes { rgba.store_le32((at + k) * 4, pixel) }
+    spec before = rgba
+    for k in 0..lanes {
+      invariant every i in 0..rgba.size / 4 {
+        pixel_at(rgba, i) == if at <= i < at + k { pixel } else { pixel_at(before, i) }
+      }
+
+      set_pixel(edit rgba, at + k, pixel)
+    }
   }
 
-  for i in rows * lanes..rgba.size / 4 { rgba.store_le32(i * 4, pixel) }
+  for i in rows * lanes..rgba.size / 4 {
+    invariant every j in 0..i { pixel_at(rgba, j) == pixel }
+
+    set_pixel(edit rgba, i, pixel)
+  }
 }
 
 inline fn paint_by<N: Number>(

@@ -5,7 +5,7 @@ import random
 import ./blocks { block_size }
 import ./ranks
 import ./reservoir
-import ./sparse { Index }
+import ./sparse { Index, is_index_of }
 
 const full_size = reservoir.slots
 
@@ -24,6 +24,8 @@ pub fn take_from<N: Number>(cells: [N]) -> Sample { take_with_index(cells).0 }
 // If the grid had to be searched, this also returns what was found, so that painting needn't read
 // the grid again.
 pub fn take_with_index<N: Number>(cells: [N]) -> (Sample, Index<N>?) {
+  claim is_index_of(result.1, cells)
+
   // A small grid's sample is all of it, so a search would find nothing more.
   is_large = cells.size > full_size
   var picked = spread_over(cells)

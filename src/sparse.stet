@@ -19,10 +19,11 @@ pub data Block<N: Number> {
   is_complete: Bool,
 }
 
-pub spec fn is_index_of<N: Number>(index: Index<N>, cells: [N]) -> Bool {
-  index.blocks.size == cells.size.ceil_div(block_size) and every i in 0..index.blocks.size {
-    is_block_of(index.blocks[i], block_at(cells, i), index.common)
-  }
+// Whether the index, if there is one, was made from these cells.
+pub spec fn is_index_of<N: Number>(index: Index<N>?, cells: [N]) -> Bool {
+  found = index else return true
+  found.blocks.size == cells.size.ceil_div(block_size)
+    and every i, block in found.blocks { is_block_of(block, block_at(cells, i), found.common) }
 }
 
 // Whether a block lists just the cells that it should, and is only complete if it has no others.

@@ -112,3 +112,35 @@ proof fn whole_tally_is_the_count(counts: [u32; lanes], marks: [Int], mark: Int)
       == marks[..n * lanes].count_of(mark)
   }
 }
+
+proof fn alike_values_share_a_pixel(a: F64, b: F64, measure: Ruler, palette: Palette) {
+  claim if is_alike(a, b) {
+    pixel_for(a, measure, palette) == pixel_for(b, measure, palette)
+  }
+
+  if a == b { ruler.equal_values_share_a_place(measure, a, b) }
+}
+
+proof fn unlisted_cells_count_as_common<N: Number>(
+  cells: [N],
+  offsets: [Int],
+  listed: [N],
+  common: F64,
+  is_off: fn(F64) -> Bool,
+) {
+  require listed.size == offsets.size, is_rising(offsets)
+  require every j, at in offsets { 0 <= at < cells.size and identical(listed[j], cells[at]) }
+  require every at in 0..cells.size { offsets.has(at) or is_off(F64(cells[at])) == is_off(common) }
+  decreases cells.size
+
+  claim cells.count(cell => is_off(F64(cell)))
+    == listed.count(cell => is_off(F64(cell)))
+      + if is_off(common) { cells.size - listed.size } else { 0 }
+
+  if cells.size > 0 {
+    last = cells.size - 1
+    kept = offsets.size - Int(offsets.last() == last)
+    prove every j in 0..kept { offsets[j] < last }
+    unlisted_cells_count_as_common(cells[..last], offsets[..kept], listed[..kept], common, is_off)
+  }
+}
