@@ -3,11 +3,10 @@
 // A block is about ten microseconds' work, which is enough to hand to a thread.
 pub const block_size = 1 << 14
 
-// The cells of one block. The last may be short.
-pub spec fn block_at<N: Number>(cells: [N], number: Int) -> [N] {
-  cells[
-    (number * block_size).clamp(0, cells.size)..((number + 1) * block_size).clamp(0, cells.size)
-  ]
+// One of a list's parts of this size. The last may be short.
+pub spec fn part_of<N: Number>(items: [N], number: Int, size: Int) -> [N] {
+  start = (number * size).clamp(0, items.size)
+  items[start..(start + size).clamp(start, items.size)]
 }
 
 // Reading memory takes longer than any of the arithmetic, so cells are asked for this far ahead.

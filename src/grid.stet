@@ -1,14 +1,16 @@
 // Paints a whole grid, on all cores.
 
+part proofs/grid
+
 import parallel
-import ./blocks { block_at, block_size }
+import ./blocks { block_size, part_of }
 import ./choice { Candidates }
-import ./paint as painting { Counts }
+import ./paint as painting { Counts, is_counted, is_painted, pixel_at, pixel_for }
 import ./palette { Palette }
 import ./ruler { Ruler }
 import ./sample
 import ./scale { Scale }
-import ./sparse { Index, is_index_of }
+import ./sparse { Index, is_block_of, is_index_of }
 
 // The system clears a new picture's memory 2 MB at a time, as it's first written, and threads that
 // write to the same page repeat that work. So each thread starts on a band of several pages, and
@@ -59,7 +61,7 @@ fn blank(pixels: Size) -> List<u8> { List.filled(pixels * 4, 0) }
 type NotPositive {}
 
 // Paints on a logarithmic scale, but gives up if it meets a zero or a negative number. That saves
-// reading the grid twice. Such a cell falls off the low end, so most blocks needn't be searched.
+// reading the grid twice.
 fn paint_if_positive<N: Number>(
   cells: [N],
   index: Index<N>?,
@@ -70,9 +72,9 @@ fn paint_if_positive<N: Number>(
   require rgba.size == cells.size * 4, scale.kind is :logarithmic
   proved require is_index_of(index, cells)
 
-  paint_checking(cells, index, scale, palette, edit rgba, blocks_per_band, (block, counts) => {
-    if counts.below > 0 and choice.has_zero_or_less(block) { fail NotPositive {} }
-  }) catch _ {
+  claim if result is some(counts) { shows(rgba, counts, cells, Job.new(scale, palette, true)) }
+
+  Job.new(scale, palette, true).paint_bands(cells, index, edit rgba, blocks_per_band) catch _ {
     return none
   }
 }
@@ -88,52 +90,124 @@ fn paint<N: Number>(
   require rgba.size == cells.size * 4, band_blocks >= 1
   proved require is_index_of(index, cells)
 
-  paint_checking(cells, index, scale, palette, edit rgba, band_blocks, (_, _) => {})
+  claim shows(rgba, result, cells, Job.new(scale, palette, false))
+
+  job = Job.new(scale, palette, false)
+  job.paint_bands(cells, index, edit rgba, band_blocks) catch _ { panic("any cell is allowed") }
 }
 
-// Calls `check` on each block after painting it, while its cells are still in the cache.
-fn paint_checking<N: Number, E>(
+// What each thread needs to know, besides its cells.
+type Job { measure: Ruler, palette: read Palette, is_positive_only: Bool }
+  claim @measure.top == @palette.ramp.top()
+  claim not @is_positive_only or @measure.low > 0.0
+
+fn Job.new(scale: Scale, palette: Palette, is_positive_only: Bool) -> Job {
+  require not is_positive_only or scale.kind is :logarithmic
+
+  Job { measure: Ruler.new(scale, palette.ramp.top()), palette, is_positive_only }
+}
+
+fn Job.paint_bands<N: Number>(
+  self,
   cells: [N],
   index: Index<N>?,
-  scale: Scale,
-  palette: Palette,
   edit rgba: [u8],
   band_blocks: Size,
-  check: pure fn([N], Counts) fails E,
-) -> Counts fails E {
+) -> Counts fails NotPositive {
   require rgba.size == cells.size * 4, band_blocks >= 1
   proved require is_index_of(index, cells)
 
-  measure = Ruler.new(scale, palette.ramp.top())
+  claim if succeeds { shows(rgba, result, cells, self) }
+
   band_size = band_blocks * block_size
-  var by_block = List.filled(cells.size.ceil_div(block_size), Counts {})
-  parallel.each_index(by_block.size.ceil_div(band_blocks), band => {
+  var by_band = List<Counts?>.filled(cells.size.ceil_div(band_size), none)
+  parallel.each_index(by_band.size, band => {
+    invariant every j in band..by_band.size { by_band[j] is none }
+    invariant shows_parts(rgba, by_band[..band], cells, band_size, self)
+
     band_cells = cells.chunk_up_to(band, band_size)
     edit band_rgba = rgba.chunk_up_to(band, band_size * 4)
-    edit band_counts = by_block.chunk_up_to(band, band_blocks)
-    parallel.each_index(band_counts.size, i => {
-      block_cells = band_cells.chunk_up_to(i, block_size)
-      edit block_rgba = band_rgba.chunk_up_to(i, block_size * 4)
-      number = band * band_blocks + i
-      prove identical(block_cells, block_at(cells, number))
-      band_counts[i] = if index is some(found) and found.blocks[number].is_complete {
-        painting.paint_sparse_block(
-          block_cells,
-          found.blocks[number],
-          found.common,
-          measure,
-          palette,
-          edit block_rgba,
-        )
-      } else {
-        painting.paint_block(block_cells, measure, palette, edit block_rgba)
-      }
-
-      check(block_cells, band_counts[i])
-    })
+    proof a_band_has_its_blocks(index, cells, band, band_blocks)
+    by_band[band] = @paint_band(band_cells, index, band * band_blocks, edit band_rgba)
   })
 
+  proof parts_make_the_whole(rgba, by_band, cells, band_size, self)
+  total(by_band)
+}
+
+// The band starts at the index's block `first`.
+fn Job.paint_band<N: Number>(
+  self,
+  cells: [N],
+  index: Index<N>?,
+  first: Size,
+  edit rgba: [u8],
+) -> Counts fails NotPositive {
+  require rgba.size == cells.size * 4
+  proved require every i in 0..cells.size.ceil_div(block_size) {
+    has_block(index, first + i, part_of(cells, i, block_size))
+  }
+
+  claim if succeeds { shows(rgba, result, cells, self) }
+
+  var by_block = List<Counts?>.filled(cells.size.ceil_div(block_size), none)
+  parallel.each_index(by_block.size, i => {
+    invariant every j in i..by_block.size { by_block[j] is none }
+    invariant shows_parts(rgba, by_block[..i], cells, block_size, self)
+
+    block_cells = cells.chunk_up_to(i, block_size)
+    edit block_rgba = rgba.chunk_up_to(i, block_size * 4)
+    by_block[i] = @paint_block(block_cells, index, first + i, edit block_rgba)
+  })
+
+  proof parts_make_the_whole(rgba, by_block, cells, block_size, self)
+  total(by_block)
+}
+
+// Paints one block, and then checks it while its cells are still in the cache.
+fn Job.paint_block<N: Number>(
+  self,
+  cells: [N],
+  index: Index<N>?,
+  number: Size,
+  edit rgba: [u8],
+) -> Counts fails NotPositive {
+  require rgba.size == cells.size * 4, cells.size <= block_size
+  proved require has_block(index, number, cells)
+
+  claim if succeeds { shows(rgba, result, cells, self) }
+  claim fails == (@is_positive_only and any cell in cells { F64(cell) <= 0.0 })
+
+  counts = if index is some(found) and found.blocks[number].is_complete {
+    painting.paint_sparse_block(
+      cells,
+      found.blocks[number],
+      found.common,
+      @measure,
+      @palette,
+      edit rgba,
+    )
+  } else {
+    painting.paint_block(cells, @measure, @palette, edit rgba)
+  }
+
+  // A zero or a negative number falls off the low end, so most blocks needn't be searched.
+  if @is_positive_only and counts.below > 0 and choice.has_zero_or_less(cells) {
+    fail NotPositive {}
+  }
+
+  counts
+}
+
+fn total(parts: [Counts?]) -> Counts {
+  claim is_total(result, parts)
+
   var counts = Counts {}
-  for block in by_block { counts = counts.plus(block) }
+  for i, part in parts {
+    invariant is_total(counts, parts[..i])
+
+    counts = counts.plus(part else panic("a part that isn't painted fails"))
+  }
+
   counts
 }

@@ -5,7 +5,7 @@ part proofs/sparse
 import masks
 import parallel
 import cpu/simd512
-import ./blocks { block_at, block_size, interleaved, prefetch_distance, step_of }
+import ./blocks { block_size, interleaved, part_of, prefetch_distance, step_of }
 
 // A grid's finite cells, apart from those that hold `common`, which is its background or else NaN.
 pub data Index<N: Number> { common: F64, blocks: List<Block<N>> }
@@ -22,8 +22,9 @@ pub data Block<N: Number> {
 // Whether the index, if there is one, was made from these cells.
 pub spec fn is_index_of<N: Number>(index: Index<N>?, cells: [N]) -> Bool {
   found = index else return true
-  found.blocks.size == cells.size.ceil_div(block_size)
-    and every i, block in found.blocks { is_block_of(block, block_at(cells, i), found.common) }
+  found.blocks.size == cells.size.ceil_div(block_size) and every i, block in found.blocks {
+    is_block_of(block, part_of(cells, i, block_size), found.common)
+  }
 }
 
 // Whether a block lists just the cells that it should, and is only complete if it has no others.
