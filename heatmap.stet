@@ -44,7 +44,7 @@ pub fn colorize<N: Number>(
   scale: Scale? = none,
 ) -> Heatmap fails BadShape {
   claim succeeds == (width >= 0 and height >= 0 and width * height == cells.size)
-  tested claim if succeeds and scale is none and result.legend.scale.kind is :logarithmic {
+  claim if succeeds and scale is none and result.legend.scale.kind is :logarithmic {
     every cell in cells { not F64(cell) <= 0.0 }
   }
 

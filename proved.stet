@@ -33,7 +33,7 @@ pub fn choose_int(cells: [Int]) -> Scale {
 }
 
 pub fn colorize_f64(cells: [F64], width: Int, height: Int, palette: Palette) -> Heatmap {
-  tested claim if succeeds and any cell in cells { cell <= 0.0 } {
+  claim if succeeds and any cell in cells { cell <= 0.0 } {
     result.legend.scale.kind != :logarithmic
   }
 
@@ -41,7 +41,7 @@ pub fn colorize_f64(cells: [F64], width: Int, height: Int, palette: Palette) -> 
 }
 
 pub fn colorize_f32(cells: [F32], width: Int, height: Int, palette: Palette) -> Heatmap {
-  tested claim if succeeds and any cell in cells { cell <= 0.0 } {
+  claim if succeeds and any cell in cells { cell <= 0.0 } {
     result.legend.scale.kind != :logarithmic
   }
 
@@ -49,9 +49,8 @@ pub fn colorize_f32(cells: [F32], width: Int, height: Int, palette: Palette) -> 
 }
 
 pub fn colorize_int(cells: [Int], width: Int, height: Int, palette: Palette) -> Heatmap {
-  tested claim if succeeds and any cell in cells { cell <= 0 } {
-    result.legend.scale.kind != :logarithmic
-  }
+  claim if succeeds and any cell in cells { cell <= 0 } { result.legend.scale.kind != :logarithmic }
 
+  prove every cell in cells { cell > 0 or F64(cell) <= 0.0 }
   heatmap.colorize(cells, width, height, palette)
 }

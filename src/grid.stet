@@ -20,6 +20,10 @@ const blocks_per_band = 128
 pub data Painted { scale: Scale, rgba: List<u8>, counts: Counts }
 
 pub fn paint_on<N: Number>(cells: [N], scale: Scale, palette: Palette) -> Painted {
+  claim identical(result.scale, scale)
+  claim is_painted(result.rgba, cells, Ruler.new(scale, palette.ramp.top()), palette)
+  claim is_counted(result.counts, cells, scale.low, scale.high)
+
   var rgba = blank(cells.size)
   counts = paint(cells, none, scale, palette, edit rgba)
   Painted { scale, rgba, counts }
@@ -27,9 +31,12 @@ pub fn paint_on<N: Number>(cells: [N], scale: Scale, palette: Palette) -> Painte
 
 // Paints on the scale that `choose_scale` would choose.
 pub fn choose_and_paint<N: Number>(cells: [N], palette: Palette) -> Painted {
-  tested claim if result.scale.kind is :logarithmic {
+  claim if result.scale.kind is :logarithmic {
     every cell in cells { not F64(cell) <= 0.0 }
   }
+
+  claim is_painted(result.rgba, cells, Ruler.new(result.scale, palette.ramp.top()), palette)
+  claim is_counted(result.counts, cells, result.scale.low, result.scale.high)
 
   // Clearing a picture of a few blocks takes as long as sampling it, so another thread does that.
   (surveyed, cleared) = if cells.size <= block_size {
@@ -50,6 +57,7 @@ pub fn choose_and_paint<N: Number>(cells: [N], palette: Palette) -> Painted {
 }
 
 fn survey<N: Number>(cells: [N]) -> (Candidates, Index<N>?) {
+  claim result.0.even.kind != :logarithmic
   claim is_index_of(result.1, cells)
 
   (taken, index) = sample.take_with_index(cells)
@@ -72,7 +80,11 @@ fn paint_if_positive<N: Number>(
   require rgba.size == cells.size * 4, scale.kind is :logarithmic
   proved require is_index_of(index, cells)
 
-  claim if result is some(counts) { shows(rgba, counts, cells, Job.new(scale, palette, true)) }
+  claim if result is some(counts) {
+    is_painted(rgba, cells, Ruler.new(scale, palette.ramp.top()), palette)
+      and is_counted(counts, cells, scale.low, scale.high)
+      and every cell in cells { not F64(cell) <= 0.0 }
+  }
 
   Job.new(scale, palette, true).paint_bands(cells, index, edit rgba, blocks_per_band) catch _ {
     return none
@@ -90,7 +102,8 @@ fn paint<N: Number>(
   require rgba.size == cells.size * 4, band_blocks >= 1
   proved require is_index_of(index, cells)
 
-  claim shows(rgba, result, cells, Job.new(scale, palette, false))
+  claim is_painted(rgba, cells, Ruler.new(scale, palette.ramp.top()), palette)
+  claim is_counted(result, cells, scale.low, scale.high)
 
   job = Job.new(scale, palette, false)
   job.paint_bands(cells, index, edit rgba, band_blocks) catch _ { panic("any cell is allowed") }
