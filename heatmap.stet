@@ -44,6 +44,24 @@ pub fn colorize<N: Number>(
   scale: Scale? = none,
 ) -> Heatmap fails BadShape {
   claim succeeds == (width >= 0 and height >= 0 and width * height == cells.size)
+  claim if succeeds {
+    result.picture.width == width and result.picture.height == height
+  }
+
+  claim if succeeds { identical(result.legend.palette, palette) }
+  claim if succeeds and scale is some(given) { identical(result.legend.scale, given) }
+  claim if succeeds {
+    every i, cell in cells {
+      result.picture.pixel(i % width, i / width) == result.legend.color_of(F64(cell))
+    }
+  }
+
+  claim if succeeds {
+    result.counts.below == cells.count(cell => F64(cell) < result.legend.scale.low)
+      and result.counts.above == cells.count(cell => F64(cell) > result.legend.scale.high)
+      and result.counts.missing == cells.count(cell => F64(cell).is_nan())
+  }
+
   claim if succeeds and scale is none and result.legend.scale.kind is :logarithmic {
     every cell in cells { not F64(cell) <= 0.0 }
   }
@@ -59,11 +77,10 @@ pub fn colorize<N: Number>(
   }
 
   key = Legend.new(painted.scale, palette)
-  Heatmap {
-    picture: Picture { width, height, rgba: take painted.rgba },
-    legend: key,
-    counts: painted.counts,
-  }
+  proof painting.painted_cells_match_the_legend(painted.rgba, cells, key)
+  drawn = Picture { width, height, rgba: take painted.rgba }
+  proof picture.pixels_are_in_order(drawn)
+  Heatmap { picture: drawn, legend: key, counts: painted.counts }
 }
 
 // Returns the scale that `colorize` would choose for these cells.

@@ -1,6 +1,8 @@
 // The package's promises that span several calls, or that are about one kind of number.
 
+import colors { Color }
 import ./heatmap { Heatmap, Legend, Palette, Scale }
+import ./src/legend
 
 pub proof fn no_real_value_looks_missing(key: Legend, real: F64, missing: F64) {
   require not real.is_nan(), missing.is_nan()
@@ -12,8 +14,72 @@ pub proof fn ticks_have_their_values_colors(key: Legend) {
   claim every tick in key.ticks { tick.color == key.color_of(tick.value) }
 }
 
+// `colorize`, with what a reader of its picture can rely on.
+fn colorize_as_promised<N: Number>(
+  cells: [N],
+  width: Int,
+  height: Int,
+  palette: Palette,
+  scale: Scale?,
+) -> Heatmap {
+  // Equal values get identical colors.
+  claim if succeeds {
+    every i, a in cells {
+      every j, b in cells {
+        if a == b { color_of_cell(result, i) == color_of_cell(result, j) }
+      }
+    }
+  }
+
+  // Each mark is on the cells that it stands for, and on no others.
+  claim if succeeds {
+    every i, cell in cells {
+      (color_of_cell(result, i) == palette.missing) == F64(cell).is_nan()
+        and (color_of_cell(result, i) == palette.below) == (F64(cell) < result.legend.scale.low)
+        and (color_of_cell(result, i) == palette.above) == (F64(cell) > result.legend.scale.high)
+    }
+  }
+
+  // A cell that holds a tick's value has that tick's color.
+  claim if succeeds {
+    every i, cell in cells {
+      every tick in result.legend.ticks {
+        if F64(cell) == tick.value { color_of_cell(result, i) == tick.color }
+      }
+    }
+  }
+
+  claim if succeeds and scale is none and result.legend.scale.kind is :logarithmic {
+    every cell in cells { not cell <= 0 }
+  }
+
+  map = heatmap.colorize(cells, width, height, palette, scale)
+  prove every i, cell in cells { color_of_cell(map, i) == map.legend.color_of(F64(cell)) }
+  prove every a: F64 {
+    every b: F64 {
+      if a == b { map.legend.color_of(a) == map.legend.color_of(b) }
+    }
+  } by {
+    legend.equal_values_get_identical_colors(map.legend, a, b)
+  }
+
+  proof ticks_have_their_values_colors(map.legend)
+  prove every cell in cells { not cell <= 0 or F64(cell) <= 0.0 }
+  map
+}
+
+spec fn color_of_cell(map: Heatmap, i: Int) -> Color? {
+  opaque
+
+  if 0 <= i < map.picture.width * map.picture.height {
+    map.picture.pixel(i % map.picture.width, i / map.picture.width)
+  } else {
+    none
+  }
+}
+
 // A generic function is proved for the types that the package gives it, so these give it both
-// floats.
+// floats and an integer.
 pub fn choose_f64(cells: [F64]) -> Scale {
   claim if any cell in cells { cell <= 0.0 } { result.kind != :logarithmic }
 
@@ -37,7 +103,7 @@ pub fn colorize_f64(cells: [F64], width: Int, height: Int, palette: Palette) -> 
     result.legend.scale.kind != :logarithmic
   }
 
-  heatmap.colorize(cells, width, height, palette)
+  colorize_as_promised(cells, width, height, palette, none)
 }
 
 pub fn colorize_f32(cells: [F32], width: Int, height: Int, palette: Palette) -> Heatmap {
@@ -45,12 +111,11 @@ pub fn colorize_f32(cells: [F32], width: Int, height: Int, palette: Palette) -> 
     result.legend.scale.kind != :logarithmic
   }
 
-  heatmap.colorize(cells, width, height, palette)
+  colorize_as_promised(cells, width, height, palette, none)
 }
 
 pub fn colorize_int(cells: [Int], width: Int, height: Int, palette: Palette) -> Heatmap {
   claim if succeeds and any cell in cells { cell <= 0 } { result.legend.scale.kind != :logarithmic }
 
-  prove every cell in cells { cell > 0 or F64(cell) <= 0.0 }
-  heatmap.colorize(cells, width, height, palette)
+  colorize_as_promised(cells, width, height, palette, none)
 }

@@ -10,8 +10,18 @@ pub data Picture { width: Int, height: Int, rgba: List<u8> }
 pub fn Picture.pixel(self, x: Int, y: Int) -> Color {
   require 0 <= x < @width, 0 <= y < @height
 
+  claim result.rgba == @rgba.load_be32((y * @width + x) * 4)
+
   at = (y * @width + x) * 4
   colors.rgb(@rgba[at], @rgba[at + 1], @rgba[at + 2]).with_alpha(@rgba[at + 3])
+}
+
+pub proof fn pixels_are_in_order(picture: Picture) {
+  claim every i in 0..picture.rgba.size / 4 {
+    picture.width > 0
+      and i / picture.width < picture.height
+      and picture.pixel(i % picture.width, i / picture.width).rgba == picture.rgba.load_be32(i * 4)
+  }
 }
 
 // Makes a picture that's transparent all over.
