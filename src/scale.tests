@@ -21,6 +21,19 @@ test "a two-sided scale has zero in its middle" (seed: u32) {
   expect scale.numbers.reversed() == scale.numbers.map(number => -number)
 }
 
+test "any two of the floats at F64's limits are covered" {
+  (huge, least) = (F64.max_value(), F64.smallest_normal())
+  sizes = [0.0, 5e-324, 1e-323, 1e-322, least, 1.0, 1.0 + F64.epsilon(), huge.nextafter(0.0), huge]
+  limits = sizes + sizes.map(size => -size)
+  kind = each(Kind.all)
+  for low in limits {
+    for high in limits.filter(high => high > low and (low > 0.0 or kind != :logarithmic)) {
+      (first, last) = ends(kind, low, high)
+      expect first <= low and high <= last
+    }
+  }
+}
+
 test "a range that's empty, backward or not finite is refused" {
   (low, high) = each((1.0, 1.0), (2.0, 1.0), (1.0, F64.infinity()), (F64.nan(), 1.0))
   expect Scale.covering(each(Kind.all), low, high) fails BadRange { .. }
