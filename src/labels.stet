@@ -6,10 +6,18 @@ const longest_plain = 8
 // Each label reads back as exactly its number.
 pub fn for_numbers(numbers: [F64]) -> List<Text> {
   claim result.size == numbers.size
+  claim every i, number in numbers { result[i].to_float() == number }
 
   plain = numbers.map(number => number.without_exponent())
   short = numbers.map(with_exponent)
-  if longest(plain) <= max(longest_plain, longest(short)) { plain } else { short }
+  labels = if longest(plain) <= max(longest_plain, longest(short)) { plain } else { short }
+
+  // std doesn't say enough about decimal digits for a proof, so each label is read back.
+  for i, number in numbers {
+    if labels[i].to_float() != number { panic("a label says exactly its number") }
+  }
+
+  labels
 }
 
 fn longest(labels: [Text]) -> Size { labels.map(label => label.size).max() else 0 }

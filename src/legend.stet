@@ -3,6 +3,7 @@
 import colors { Color }
 import ./labels
 import ./palette { Palette }
+import ./ramp { Level }
 import ./ruler { Ruler }
 import ./scale { Scale }
 
@@ -23,6 +24,13 @@ pub type Legend {
   claim @ruler.top == @palette.ramp.top()
   claim @ruler.low == @scale.low and @ruler.high == @scale.high
   claim every tick in @ticks { tick.color == color_for(tick.value, @ruler, @palette) }
+  claim @ticks.size == @scale.numbers.size
+  claim every i, tick in @ticks {
+    tick.value == @scale.numbers[i] and tick.label.to_float() == tick.value
+  }
+  claim every tick in @ticks {
+    @ruler.place(tick.value) is :inside(level) and tick.position == F64(level) / F64(@ruler.top)
+  }
 
 pub fn Legend.new(scale: Scale, palette: Palette) -> Legend {
   claim identical(result.scale, scale) and identical(result.palette, palette)
@@ -73,6 +81,26 @@ pub proof fn larger_values_get_later_shades(key: Legend, a: F64, b: F64) {
 // Returns the bar's color at a position, for a caller who draws the legend.
 pub fn Legend.color_at(self, position: Position) -> Color {
   @palette.ramp.shade((position * F64(@ruler.top)).round().to_int() else panic("it's finite"))
+}
+
+pub proof fn the_bar_has_each_ticks_color(key: Legend, i: Size) {
+  require i < key.ticks.size
+
+  claim key.color_at(key.ticks[i].position) == key.ticks[i].color
+
+  tick = key.ticks[i]
+  if key.ruler.place(tick.value) is :inside(level) {
+    a_position_keeps_its_level(tick.position, level, key.ruler.top)
+    prove tick.color == key.palette.ramp.shade(level)
+  }
+}
+
+proof fn a_position_keeps_its_level(position: Position, level: Level, top: Level) {
+  require level <= top, top >= 1, position == F64(level) / F64(top)
+
+  claim (position * F64(top)).round().to_int() == level
+
+  prove (position * F64(top) - F64(level)).abs() <= 0.001
 }
 
 pub fn color_for(value: F64, measure: Ruler, palette: Palette) -> Color {
