@@ -108,14 +108,19 @@ fn has_zero_or_less_on_all_cores<N: Number>(cells: [N]) -> Bool {
   claim result == any cell in cells { F64(cell) <= 0.0 }
 
   parts = List.filled_by(cells.size.ceil_div(block_size), i => cells.chunk_up_to(i, block_size))
+  proof each_zero_is_in_a_part(cells, parts)
+  parallel.find_where(parts, part => has_zero_or_less(part)) is not none
+}
 
-  // Each cell is in one of the parts.
-  prove every i in 0..cells.size { identical(cells[i], parts[i / block_size][i % block_size]) }
-  prove every i in 0..cells.size {
+proof fn each_zero_is_in_a_part<N: Number>(cells: [N], parts: [[N]]) {
+  require parts.size == cells.size.ceil_div(block_size)
+  require every i, part in parts { identical(part, cells.chunk_up_to(i, block_size)) }
+
+  claim every i in 0..cells.size {
     if F64(cells[i]) <= 0.0 { has_zero_or_less(parts[i / block_size]) }
   }
 
-  parallel.find_where(parts, part => has_zero_or_less(part)) is not none
+  prove every i in 0..cells.size { identical(cells[i], parts[i / block_size][i % block_size]) }
 }
 
 pub simd fn has_zero_or_less<N: Number>(cells: [N]) -> Bool {
