@@ -63,7 +63,6 @@ fn colorize_as_promised<N: Number>(
     legend.equal_values_get_identical_colors(map.legend, a, b)
   }
 
-  proof ticks_have_their_values_colors(map.legend)
   prove every cell in cells { not cell <= 0 or F64(cell) <= 0.0 }
   map
 }

@@ -119,8 +119,6 @@ proof fn each_zero_is_in_a_part<N: Number>(cells: [N], parts: [[N]]) {
   claim every i in 0..cells.size {
     if F64(cells[i]) <= 0.0 { has_zero_or_less(parts[i / block_size]) }
   }
-
-  prove every i in 0..cells.size { identical(cells[i], parts[i / block_size][i % block_size]) }
 }
 
 pub simd fn has_zero_or_less<N: Number>(cells: [N]) -> Bool {

@@ -136,6 +136,8 @@ fn Job.paint_bands<N: Number>(
   var by_band = List<Counts?>.filled(cells.size.ceil_div(band_size), none)
   parallel.each_index(by_band.size, band => {
     invariant every j in band..by_band.size { by_band[j] is none }
+
+    // Each band so far is right, unless it gave up and so has no counts.
     invariant shows_parts(rgba, by_band[..band], cells, band_size, self)
 
     band_cells = cells.chunk_up_to(band, band_size)
@@ -166,6 +168,8 @@ fn Job.paint_band<N: Number>(
   var by_block = List<Counts?>.filled(cells.size.ceil_div(block_size), none)
   parallel.each_index(by_block.size, i => {
     invariant every j in i..by_block.size { by_block[j] is none }
+
+    // Each block so far is right, unless it gave up and so has no counts.
     invariant shows_parts(rgba, by_block[..i], cells, block_size, self)
 
     block_cells = cells.chunk_up_to(i, block_size)
@@ -216,9 +220,7 @@ fn total(parts: [Counts?]) -> Counts {
   claim is_total(result, parts)
 
   var counts = Counts {}
-  for i, part in parts {
-    invariant is_total(counts, parts[..i])
-
+  for part in parts {
     counts = counts.plus(part else panic("a part that isn't painted fails"))
   }
 

@@ -91,7 +91,6 @@ pub proof fn the_bar_has_each_ticks_color(key: Legend, i: Size) {
   tick = key.ticks[i]
   if key.ruler.place(tick.value) is :inside(level) {
     a_position_keeps_its_level(tick.position, level, key.ruler.top)
-    prove tick.color == key.palette.ramp.shade(level)
   }
 }
 

@@ -159,7 +159,6 @@ pub fn paint_sparse_block<N: Number>(
   var pixel = [u8(0); 4]
   one = paint_block([common], measure, palette, edit pixel)
   fill(edit rgba, pixel.load_le32(0))
-  prove pixel.load_le32(0) == pixel_for(common, measure, palette)
   prove every at in 0..cells.size {
     block.offsets.has(at) or pixel_at(rgba, at) == pixel_for(F64(cells[at]), measure, palette)
   } by {
@@ -174,7 +173,6 @@ pub fn paint_sparse_block<N: Number>(
         or pixel_at(rgba, at) == pixel_for(F64(cells[at]), measure, palette)
     }
 
-    prove pixel_at(pixels, i) == pixel_for(F64(cells[offset]), measure, palette)
     set_pixel(edit rgba, offset, pixels.load_le32(i * 4))
   }
 

@@ -120,7 +120,6 @@ fn multiples(low: Int, high: Int) -> List<Int> {
       (first, last) = (low.floor_div(step), high.ceil_div(step))
       if last - first <= max_intervals {
         found = List.filled_by(last - first + 1, i => (first + i) * step)
-        prove is_round(step)
         prove are_steps(found, first, step)
         return found
       }

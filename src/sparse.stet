@@ -123,7 +123,6 @@ inline fn mark<N: Number>(cells: [N], edit rows: [u64], differs: pure fn(N) -> B
   var is_all_marked = true
   whole_rows = cells.size / row_size
   for step in 0..whole_rows {
-    invariant every i in whole_rows..rows.size { rows[i] == 0 }
     invariant every at in 0..whole_rows * row_size {
       if step_of(at / row_size, whole_rows) < step
           and differs(cells[at])
@@ -145,16 +144,10 @@ inline fn mark<N: Number>(cells: [N], edit rows: [u64], differs: pure fn(N) -> B
       mask = finite
     }
 
-    prove every k in 0..row_size {
-      if differs(row[k]) and (is_all_marked or is_finite(row[k])) { has_bit(mask, k) }
-    }
-
     rows[i] = mask
   }
 
-  spec before = rows
   for k, cell in cells[whole_rows * row_size..] {
-    invariant every i in 0..whole_rows { rows[i] == before[i] }
     invariant whole_rows == rows.size or every j in 0..row_size {
       has_bit(rows[whole_rows], j) == (j < k and differs(cells[whole_rows * row_size + j]))
     }
@@ -181,6 +174,7 @@ inline fn offsets_of(rows: [u64]) -> List<u16> {
   var offsets = List.filled(rows.sum(mask => mask.count_ones()) + usual_count, u16(0))
   var count: Size = 0
   for i, mask in rows {
+    // The next row writes over the garbage past `count`.
     invariant count <= offsets.size and offsets[..count] == positions_in(rows[..i])
 
     write_offsets(mask, i * row_size, edit offsets, count)
@@ -200,7 +194,6 @@ inline fn write_offsets(mask: u64, first: Int, edit offsets: [u16], start: Size)
 
   var left = mask, at = start
   loop {
-    invariant start <= at <= start + wanted.size and at <= offsets.size or at == start
     invariant bits_in(left, first) == wanted[at - start..]
     invariant every j in 0..min(at, offsets.size) {
       offsets[j] == if j < start { (old offsets)[j] } else { wanted[j - start] }

@@ -51,11 +51,6 @@ proof fn a_band_has_its_blocks<N: Number>(
 
   claim every i in 0..band_cells.size.ceil_div(block_size) {
     has_block(index, band * band_blocks + i, part_of(band_cells, i, block_size))
-  } by {
-    prove identical(
-      part_of(band_cells, i, block_size),
-      part_of(cells, band * band_blocks + i, block_size),
-    )
   }
 }
 

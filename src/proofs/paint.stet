@@ -17,17 +17,6 @@ proof fn pixel_matches_the_legend(rgba: [u8], i: Int, value: F64, key: Legend) {
   claim rgba.load_be32(i * 4) == key.color_of(value).rgba
 
   prove pixel_at(rgba, i) == pixel_of(key.color_of(value))
-
-  swapped_bytes_load_back(rgba, i * 4, key.color_of(value).rgba)
-}
-
-proof fn swapped_bytes_load_back(bytes: [u8], at: Int, word: u32) {
-  require 0 <= at, at + 4 <= bytes.size, bytes.load_le32(at) == word.swap_bytes()
-
-  claim bytes.load_be32(at) == word
-
-  loads_32(bytes, at)
-  prove word.swap_bytes().swap_bytes() == word by bits
 }
 
 // The code of a value that's off the scale, or else 0.
@@ -140,7 +129,6 @@ proof fn unlisted_cells_count_as_common<N: Number>(
   if cells.size > 0 {
     last = cells.size - 1
     kept = offsets.size - Int(offsets.last() == last)
-    prove every j in 0..kept { offsets[j] < last }
     unlisted_cells_count_as_common(cells[..last], offsets[..kept], listed[..kept], common, is_off)
   }
 }

@@ -15,7 +15,5 @@ proof fn steps_make_round_numbers(steps: [Int], numbers: [F64], unit: Int) {
     every first: Int {
       if are_steps(steps, first, step) { are_round_multiples(numbers) }
     }
-  } by {
-    prove are_multiples(numbers, first, step, unit)
   }
 }

@@ -46,15 +46,7 @@ proof fn heads_rise(a: F64, b: F64) {
 
   spec least = F64.smallest_normal()
   spec boost = 18_446_744_073_709_551_616.0
-  prove a.bits() <= b.bits()
-  prove 0.0 < a * boost <= b * boost
-  prove (a * boost).bits() <= (b * boost).bits()
-  if a < least <= b {
-    products_rise(a, least, boost)
-    prove (least * boost).bits() == 65 << 52
-    prove (a * boost).bits() <= 65 << 52
-    prove b.bits() >= 1 << 52
-  }
+  if a < least <= b { products_rise(a, least, boost) }
 }
 
 proof fn products_rise(a: F64, b: F64, factor: F64) {
@@ -83,8 +75,6 @@ proof fn next_logarithm_is_no_lower(head: Head) {
   claim logarithm(head) <= logarithm(head + 1)
 
   curve_is_gentle(head % octave)
-  prove head & (octave - 1) == head % octave
-  prove (head + 1) & (octave - 1) == (head % octave + 1) % octave
 }
 
 // The curve never falls by more than a head rises, even at the start of the next octave.
@@ -92,18 +82,10 @@ proof fn curve_is_gentle(fraction: Fraction) {
   claim curve_at(fraction) <= curve_at((fraction + 1) % octave) + 1
 
   if fraction + 1 < octave {
-    polynomial_is_gentle(fraction)
+    // The polynomial's slope is never below -0.3, and its rounding adds far less than the rest.
+    prove polynomial_at(fraction) - polynomial_at(fraction + 1) <= 0.9
     truncating_loses_one(polynomial_at(fraction), polynomial_at(fraction + 1))
-  } else {
-    prove curve_at(octave - 1) <= 1
   }
-}
-
-proof fn polynomial_is_gentle(fraction: Fraction) {
-  require fraction + 1 < octave
-
-  claim polynomial_at(fraction) - polynomial_at(fraction + 1) <= 0.9
-  claim polynomial_at(fraction).abs() <= 1e6, polynomial_at(fraction + 1).abs() <= 1e6
 }
 
 proof fn truncating_loses_one(a: F32, b: F32) {
