@@ -67,3 +67,14 @@ test "one zero or negative cell that the sample missed undoes a logarithmic pict
   cells[each(0, block_size + 1, size - 1)] = each(0.0, -0.0, -5e-324, -F64.infinity())
   expect expect_chosen_and_painted(cells).kind == :straight
 }
+
+test "painting gives up for a zero in any band, and not for a positive cell that falls off" {
+  job = Job.new(Scale.covering(:logarithmic, 1.0, 100.0), sunset, true)
+  var cells = List.filled(4 * block_size + 5, 10.0), rgba = List.filled(cells.size * 4, u8(0))
+  at = each(0, 3 * block_size, cells.size - 1)
+  cells[at] = 5e-324
+  expect job.paint_bands(cells, none, edit rgba, 2) == Counts { below: 1 }
+
+  cells[at] = 0.0
+  expect job.paint_bands(cells, none, edit rgba, 2) fails NotPositive {}
+}

@@ -234,6 +234,7 @@ simd fn fill(edit rgba: [u8], pixel: u32) {
   }
 }
 
+// Only proofs read `_measure`. It's the ruler that `code_of` has to agree with.
 inline fn paint_by<N: Number>(
   cells: [N],
   _measure: Ruler,
