@@ -95,8 +95,9 @@ pub proof fn levels_rise_with_values(ruler: Ruler, a: F64, b: F64) {
 
   claim ruler.place(a) is :inside(first) and ruler.place(b) is :inside(second) and first <= second
 
-  even_measures_rise(ruler, a, b)
-  log_measures_rise(ruler, a, b)
+  // Each spacing has a lemma of its own, which keeps the search short.
+  even_levels_rise(ruler, a, b)
+  log_levels_rise(ruler, a, b)
 }
 
 pub proof fn even_measure_is_not_negative(ruler: Ruler, value: F64) {

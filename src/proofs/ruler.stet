@@ -2,6 +2,29 @@
 
 part of ruler
 
+proof fn even_levels_rise(ruler: Ruler, a: F64, b: F64) {
+  require ruler.low <= a <= b <= ruler.high
+
+  claim if ruler.spacing is :even(even) {
+    even.measure(a).to_int_clamped(0, ruler.top) <= even.measure(b).to_int_clamped(0, ruler.top)
+  }
+
+  even_measures_rise(ruler, a, b)
+  if ruler.spacing is :even(even) { f64_levels_rise(even.measure(a), even.measure(b), ruler.top) }
+}
+
+proof fn f64_levels_rise(a: F64, b: F64, top: Level) {
+  require a <= b
+
+  claim a.to_int_clamped(0, top) <= b.to_int_clamped(0, top)
+}
+
+proof fn f32_levels_rise(a: F32, b: F32, top: Level) {
+  require a <= b
+
+  claim a.to_int_clamped(0, top) <= b.to_int_clamped(0, top)
+}
+
 proof fn even_measures_rise(ruler: Ruler, a: F64, b: F64) {
   require ruler.low <= a <= b <= ruler.high
 
@@ -17,15 +40,19 @@ proof fn even_measures_rise(ruler: Ruler, a: F64, b: F64) {
   }
 }
 
-proof fn log_measures_rise(ruler: Ruler, a: F64, b: F64) {
+proof fn log_levels_rise(ruler: Ruler, a: F64, b: F64) {
   require ruler.low <= a <= b <= ruler.high
 
-  claim if ruler.spacing is :logarithmic(log) { log.measure(head_of(a)) <= log.measure(head_of(b)) }
+  claim if ruler.spacing is :logarithmic(log) {
+    log.measure(head_of(a)).to_int_clamped(0, ruler.top)
+      <= log.measure(head_of(b)).to_int_clamped(0, ruler.top)
+  }
 
   if ruler.spacing is :logarithmic(log) {
     heads_rise(a, b)
     logarithms_rise(head_of(a), head_of(b))
     steps_rise(logarithm(head_of(a)) - log.origin, logarithm(head_of(b)) - log.origin, log.factor)
+    f32_levels_rise(log.measure(head_of(a)), log.measure(head_of(b)), ruler.top)
   }
 }
 
