@@ -27,6 +27,23 @@ test "the marks stand out from every shade of an ordinary palette, and from each
   }
 }
 
+// What a browser shows for a color on a page of this gray, where 0 is black and 255 is white.
+fn shown_on(page: u8, color: Color) -> Color {
+  opacity = F64(color.alpha()) / 255.0
+  channels = [color.red(), color.green(), color.blue()].map(channel => {
+    u8((F64(channel) * opacity + F64(page) * (1.0 - opacity)).round().to_int_clamped(0, 255))
+  })
+
+  colors.rgb(channels[0], channels[1], channels[2])
+}
+
+test "on a white page, no cell of a palette that fades in looks missing" {
+  palette = samples.palette_of("transparent black")
+  for level in 0..=palette.ramp.top() {
+    expect shown_on(255, palette.ramp.shade(level)) != palette.missing
+  }
+}
+
 test "each end's mark is more like its own end than the other" {
   palette = samples.palette_of(each(samples.sunset, samples.cool_to_warm, "black white"))
   first = look_of(palette.ramp.shade(0))
