@@ -1,3 +1,4 @@
+import random
 import ./samples
 
 fn expect_free_marks(palette: Palette) {
@@ -16,17 +17,6 @@ test "missing cells are gray when the palette has no gray" {
   expect samples.palette_of("navy red yellow").missing == colors.rgb(153, 153, 153)
 }
 
-test "the marks stand out from every shade of an ordinary palette, and from each other" {
-  palette = samples.palette_of(each(samples.sunset, samples.cool_to_warm, "black white", "#999"))
-  marks = [palette.missing, palette.below, palette.above].map(look_of)
-  for i, mark in marks {
-    for other in marks[..i] { expect mark.distance(other) > 0.14 }
-    for level in 0..=palette.ramp.top() {
-      expect mark.distance(look_of(palette.ramp.shade(level))) > 0.14
-    }
-  }
-}
-
 // What a browser shows for a color on a page of this gray, where 0 is black and 255 is white.
 fn shown_on(page: u8, color: Color) -> Color {
   opacity = F64(color.alpha()) / 255.0
@@ -35,6 +25,38 @@ fn shown_on(page: u8, color: Color) -> Color {
   })
 
   colors.rgb(channels[0], channels[1], channels[2])
+}
+
+// Expects each mark to be this far from the others, and from every shade on a white or black page.
+fn expect_clear_marks(palette: Palette, least: F64) {
+  marks = [palette.missing, palette.below, palette.above].map(look_of)
+  for i, mark in marks {
+    for other in marks[..i] { expect mark.distance(other) > least }
+  }
+
+  for level in 0..=palette.ramp.top() {
+    for page in [u8(0), 255] {
+      shown = look_of(shown_on(page, palette.ramp.shade(level)))
+      for mark in marks { expect mark.distance(shown) > least }
+    }
+  }
+}
+
+test "the marks stand out from every shade of an ordinary palette, and from each other" {
+  solid = [samples.sunset, samples.cool_to_warm, "black white", "#999"]
+  translucent = ["transparent black", "#f000 #f00", "#00f #fff0 #f00", "#44015480 #fde72580"]
+  expect_clear_marks(samples.palette_of(each(solid[..] + translucent)), 0.14)
+}
+
+// Sixteen colors at random leave less room. The eye can just tell apart colors that are 0.02 apart.
+test "the marks can be told from every shade of any palette, however translucent" (seed: u32) {
+  var rng = random.new(seed)
+  stops = List.filled_by(1 + rng.below(16), _ => {
+    bytes = rng.bytes(4)
+    colors.rgb(bytes[0], bytes[1], bytes[2]).with_alpha([0, bytes[3], 255][rng.below(3)])
+  })
+
+  expect_clear_marks(Palette.new(stops), 0.06)
 }
 
 test "on a white page, no cell of a palette that fades in looks missing" {
