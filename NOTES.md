@@ -26,5 +26,5 @@
 - A legend has from 2 to 11 ticks, with one at each end. An end that no F64 can round outward stops at the largest float, or at the smallest positive one.
 - Labels are plain digits, unless one would be over 8 characters and exponents are shorter. A drawn legend leaves out a label that would overlap another, but never an end's.
 - Colors are evenly spaced, and mixed in 256 steps, channel by channel in sRGB. Alpha is mixed like the others, and the marks are opaque.
-- Missing cells get the color nearest to gray that stands out from the palette. Each end's mark is the one nearest to that end's color that stands out.
+- Missing cells get the color nearest to gray that stands out from the palette. Each end's mark is the one nearest to that end's color that stands out. A translucent shade is also judged as it shows on a white page and on a black one.
 - A grid with no cells makes an empty picture.

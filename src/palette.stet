@@ -1,5 +1,6 @@
 // A caller's colors, and three others that mark the cells which have no place among them.
 
+import arrays
 import colors { Color }
 import ./ramp { Ramp }
 
@@ -65,9 +66,7 @@ pub fn Palette.new(stops: [Color]) -> Palette fails BadPalette {
 
   shades = Ramp.of(stops) else fail BadPalette { size: stops.size }
   var taken = List.filled_by(shades.top() + 1, level => shades.shade(level))
-
-  // Neighboring shades look alike, so every eighth one is enough to judge what stands out.
-  var seen = List.filled_by(shades.top() / 8 + 1, i => look_of(taken[i * 8]))
+  var seen = looks_of(shades)
 
   missing = pick_mark(colors.rgb(153, 153, 153), edit taken, edit seen)
   below = pick_mark(stops[0], edit taken, edit seen)
@@ -84,6 +83,23 @@ pub fn Palette.new(stops: [Color]) -> Palette fails BadPalette {
   })
 
   Palette { ramp: shades, missing, below, above, pixels }
+}
+
+// Returns the ways that a ramp's shades can look. A translucent one takes on some of the page's
+// color, so it's also judged on a white page and on a black one.
+fn looks_of(shades: Ramp) -> List<Look> {
+  var looks = List<Look>()
+
+  // Neighboring shades look alike, so every eighth one is enough to judge what stands out.
+  for level in 0..=shades.top() by 8 {
+    shade = shades.shade(level)
+    looks.push(look_of(shade))
+    if shade.alpha() < 255 {
+      looks.extend([look_of(over_gray(shade, 255)), look_of(over_gray(shade, 0))])
+    }
+  }
+
+  looks
 }
 
 // Returns the free color that's most like `wish`, among those that stand out from all that's seen.
@@ -111,7 +127,17 @@ fn pick_mark(wish: Color, edit taken: List<Color>, edit seen: List<Look>) -> Col
   panic("a ramp can't use up the candidates for marks")
 }
 
-// A color's place in Oklab, where distance follows what the eye sees.
+// Returns what shows where a color is laid over a gray page, from 0 for black to 255 for white.
+fn over_gray(color: Color, page: u8) -> Color {
+  alpha = Int(color.alpha())
+  [red, green, blue] = arrays.map([color.red(), color.green(), color.blue()], channel => {
+    u8((channel * alpha + page * (255 - alpha) + 127) / 255)
+  })
+
+  colors.rgb(red, green, blue)
+}
+
+// A color's place in Oklab, where distance follows what the eye sees. It leaves out alpha.
 data Look { lightness: F64, a: F64, b: F64 }
 
 fn look_of(color: Color) -> Look {
