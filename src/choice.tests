@@ -112,3 +112,10 @@ test "half of the values have to be crowded for a logarithmic scale" {
   expect (choose_scale(cells).kind == :logarithmic) == (crowded >= others)
   expect_plain_choice(cells)
 }
+
+test "a grid of 80 by 80 gets the same scale when it's turned over" {
+  // Three fifths of the cells are crowded low, and they're all in the upper rows.
+  cells = List.filled_by(80 * 80, i => if i < 48 * 80 { 1 + i % 50 } else { 200 + i % 800 })
+  expect chosen(cells) == "logarithmic 1 1000"
+  expect chosen(cells.reversed()) == "logarithmic 1 1000"
+}
