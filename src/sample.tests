@@ -22,6 +22,25 @@ test "a sample sees every column, even when the stride is the grid's width" {
   expect every_count_is_near(values, 32, 128)
 }
 
+// Each cell holds its own position. The sample may be out by a hundredth of its size.
+test "any run of rows, and any column, has its share of the sample" (seed: u32) {
+  var rng = random.new(seed)
+  size = 4097 + rng.below([4096, 30_000][rng.below(2)])
+  places = take_from(List.filled_by(size, i => i)).values.map(value => value.to_int_clamped())
+  expect Set.of(places).size == 4096
+
+  for end in 0..size by 500 {
+    expect (places.count(place => place < end) - 4096 * end / size).abs() <= 41
+  }
+
+  // A column's share is left more to chance, so it may be out by four times that.
+  for width in 2..=6 {
+    for column in 0..width {
+      expect (places.count(place => place % width == column) - 4096 / width).abs() <= 164
+    }
+  }
+}
+
 fn every_count_is_near(values: [F64], kinds: Size, expected: Int) -> Bool {
   List
     .filled_by(kinds, kind => values.count(value => value == F64(kind)))
