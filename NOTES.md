@@ -17,7 +17,7 @@
 ## Other rules
 - An infinity is out of range, and isn't missing. Negative infinity rules out a logarithmic scale.
 - A cell is read as the nearest F64. So the F32 0.3, which is a little more than 0.3, falls off a scale that ends there.
-- The same grid always gets the same scale.
+- The same grid always gets the same scale. Its sample is spread evenly over its rows and columns.
 - The bulk of a sample is all but its lowest and highest hundredth. An outlier is further from the bulk than the bulk is wide, by ratio on a logarithmic scale. A sample of under 100 values has none.
 - A cell that the sample didn't see may fall off an end without being an outlier.
 - If more than half of a sample's values are the same, the scale covers that value, and is otherwise chosen from the rest.

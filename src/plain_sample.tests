@@ -20,9 +20,13 @@ pub fn take_from<N: Number>(cells: [N]) -> (F64?, List<F64>) {
 }
 
 fn spread_over<N: Number>(cells: [N]) -> List<F64> {
+  var turns = List.filled_by(full_size, turn => turn), shuffler = random.new(0)
+  shuffler.shuffle(edit turns)
+
   var values = List<F64>(), rng = random.new(0), start = 0
-  for i in 0..min(cells.size, full_size) {
-    stretch = cells.size / full_size + Int(i < cells.size % full_size)
+  for turn in turns {
+    stretch = cells.size / full_size + Int(turn < cells.size % full_size)
+    if stretch == 0 { continue }
     value = F64(cells[start + rng.below(stretch)])
     if value.is_finite() { values.push(value) }
     start += stretch

@@ -64,12 +64,24 @@ simd fn finite_values<N: Number>(cells: [N]) -> List<F64> {
   values
 }
 
+// Where a grid doesn't divide evenly, the stretches with the earliest turns get an extra cell. A
+// longer stretch is sampled more thinly, so those mustn't gather in any rows or columns.
+const turns = shuffled_turns()
+
+fn shuffled_turns() -> List<u16> {
+  var order = List.filled_by(full_size, turn => u16(turn)), rng = random.new(0)
+  rng.shuffle(edit order)
+  order
+}
+
 // Cuts the grid into equal stretches, and reads one cell of each. The cell is picked at random,
 // since a fixed stride could land in the same column every time.
 fn spread_over<N: Number>(cells: [N]) -> List<N> {
+  if cells.size <= full_size { return cells }
+
   var rng = random.new(0), start = 0
-  places = List.filled_by(min(cells.size, full_size), i => {
-    stretch = cells.size / full_size + Int(i < cells.size % full_size)
+  places = turns.map(turn => {
+    stretch = cells.size / full_size + Int(turn < cells.size % full_size)
     start += stretch
     start - stretch + rng.below(stretch)
   })
