@@ -70,3 +70,9 @@ test "a legend fits its picture at any size" (seed: u32) {
     draw(Legend.new(samples.any_scale(edit rng), sunset), LegendStyle { bar_height, text_size })
   expect canvas.height == bar_height + 39 * text_size
 }
+
+test "the low end keeps its color when the next tick falls on its row" {
+  key = Legend.new(Scale.covering(:logarithmic, 5e-324, 1e200), sunset)
+  canvas = draw(key, LegendStyle { bar_height: 11, text_size: 1 })
+  expect canvas.pixel(0, margin + 10) == key.color_of(5e-324)
+}
