@@ -54,6 +54,23 @@ test "beside each label, the bar has the color of a cell with that value" (seed:
   expect says(canvas, rows[rows.size - 1] - 3, key.ticks[rows.size - 1].label)
 }
 
+test "however short the bar, each label that's drawn is beside its value's color" (seed: u32) {
+  var rng = random.new(seed)
+  for _ in 0..8 {
+    key = Legend.new(samples.any_scale(edit rng), sunset)
+    bar_height = line_height + 1 + rng.below(1 + rng.below(40))
+    canvas = draw(key, LegendStyle { bar_height, text_size: 1 })
+    var labeled = 0
+    for row in tick_rows(canvas, 1) {
+      tick = key.ticks.first_where(tick => says(canvas, row - 3, tick.label)) else continue
+      expect canvas.pixel(0, row) == key.color_of(tick.value)
+      labeled += 1
+    }
+
+    expect labeled >= 2
+  }
+}
+
 test "a short bar leaves out the labels that would overlap" {
   key = Legend.new(Scale.covering(:straight, 0.0, 10.0), sunset)
   canvas = draw(key, LegendStyle { bar_height: 41, text_size: 1 })
