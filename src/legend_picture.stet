@@ -60,6 +60,9 @@ fn draw_bar(edit canvas: Picture, key: Legend, top: Int, style: LegendStyle) {
   for i, tick in key.ticks {
     up = (tick.position * F64(length)).round().to_int() else panic("a position is finite")
 
+    // The bottom row has the low end's label, so a tick that's crowded onto it is left out.
+    if i > 0 and up == 0 { continue }
+
     // A row can span several shades. Beside a tick, it shows the one that the tick's value has.
     canvas.fill(0, bottom - up, bar_width * dot, 1, tick.color)
     canvas.fill(bar_width * dot, bottom - up, tick_width * dot, 1, style.ink)
