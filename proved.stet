@@ -1,7 +1,7 @@
 // The package's promises that span several calls, or that are about one kind of number.
 
 import colors { Color }
-import ./heatmap { Heatmap, Legend, Palette, Scale }
+import ./heatmap { Counts, Heatmap, Legend, Palette, Scale }
 import ./src/legend
 
 pub proof fn no_real_value_looks_missing(key: Legend, real: F64, missing: F64) {
@@ -117,4 +117,28 @@ pub fn colorize_int(cells: [Int], width: Int, height: Int, palette: Palette) -> 
   claim if succeeds and any cell in cells { cell <= 0 } { result.legend.scale.kind != :logarithmic }
 
   colorize_as_promised(cells, width, height, palette, none)
+}
+
+pub fn paint_f64(cells: [F64], scale: Scale, palette: Palette, edit rgba: [u8]) -> Counts {
+  require rgba.size == cells.size * 4
+
+  claim never allocates
+
+  heatmap.paint(cells, scale, palette, edit rgba)
+}
+
+pub fn paint_f32(cells: [F32], scale: Scale, palette: Palette, edit rgba: [u8]) -> Counts {
+  require rgba.size == cells.size * 4
+
+  claim never allocates
+
+  heatmap.paint(cells, scale, palette, edit rgba)
+}
+
+pub fn paint_int(cells: [Int], scale: Scale, palette: Palette, edit rgba: [u8]) -> Counts {
+  require rgba.size == cells.size * 4
+
+  claim never allocates
+
+  heatmap.paint(cells, scale, palette, edit rgba)
 }

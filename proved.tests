@@ -20,3 +20,17 @@ test "a zero or a negative cell rules out a logarithmic picture of each kind of 
 
   expect maps.all(map => map.legend.scale.kind == :straight)
 }
+
+test "painting gives each kind of number the picture and the counts that colorize does" {
+  cells = List.filled_by(100, i => i - 10)
+  scale = Scale.covering(:straight, 0.0, 80.0)
+  map = heatmap.colorize(cells, 10, 10, grays, scale)
+  var rgba = List.filled(cells.size * 4, u8(0))
+  counts = match each(0..3) {
+    0 => paint_f64(cells.map(cell => F64(cell)), scale, grays, edit rgba)
+    1 => paint_f32(cells.map(cell => F32(cell)), scale, grays, edit rgba)
+    else => paint_int(cells, scale, grays, edit rgba)
+  }
+
+  expect rgba == map.picture.rgba and counts == Counts { below: 10, above: 9 }
+}
