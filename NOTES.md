@@ -4,6 +4,9 @@
 - **What is a missing cell?** SPEC.md doesn't say. Here it's a NaN. A stand-in such as -9999 is an ordinary number.
 - **Where is a two-sided scale's middle?** Here it's always zero, and both sides reach equally far.
 - **How is an out-of-range cell marked?** Here each end has a color of its own, apart from the palette's, so that a cell which fell off can't pass for the end's value.
+- **Should a logarithmic scale have a widest span?** Here it has none. A smooth bump of height 100, whose tails fade toward zero without reaching it, can get a scale from 1e-300 to 1e50, on which 1 and 100 look alike. It could instead keep the top few powers of ten, and let the tails fall off.
+- **Should an F32 cell be read as the number that it prints as?** Here a cell is read as the nearest F64. So the F32 0.3, which is a little more than 0.3, falls off a scale that ends there. It could instead be compared with the ends as F32s, but then its color wouldn't always be that of the same value in an F64 grid.
+- **What's behind a translucent palette?** Here the marks stand out on a white page and on a black one. Over another color, or a map, a shade may look like a mark. The caller could instead name the page's color, or the marks.
 
 ## Rules that must always hold
 1. Equal values get identical colors, wherever they are in the grid. That includes 0 and -0.
@@ -16,7 +19,6 @@
 
 ## Other rules
 - An infinity is out of range, and isn't missing. Negative infinity rules out a logarithmic scale.
-- A cell is read as the nearest F64. So the F32 0.3, which is a little more than 0.3, falls off a scale that ends there.
 - The same grid always gets the same scale. Its sample is spread evenly over its rows and columns.
 - The bulk of a sample is all but its lowest and highest hundredth. An outlier is further from the bulk than the bulk is wide, by ratio on a logarithmic scale. A sample of under 100 values has none.
 - A cell that the sample didn't see may fall off an end without being an outlier.
@@ -26,5 +28,5 @@
 - A legend has from 2 to 11 ticks, with one at each end. An end that no F64 can round outward stops at the largest float, or at the smallest positive one.
 - Labels are plain digits, unless one would be over 8 characters and exponents are shorter. A drawn legend leaves out a label that would overlap another, but never an end's.
 - Colors are evenly spaced, and mixed in 256 steps, channel by channel in sRGB. Alpha is mixed like the others, and the marks are opaque.
-- Missing cells get the color nearest to gray that stands out from the palette. Each end's mark is the one nearest to that end's color that stands out. A translucent shade is also judged as it shows on a white page and on a black one.
+- Missing cells get the color nearest to gray that stands out from the palette. Each end's mark is the one nearest to that end's color that stands out.
 - A grid with no cells makes an empty picture.
