@@ -1,6 +1,5 @@
 // A caller's colors, and three others that mark the cells which have no place among them.
 
-import arrays
 import colors { Color }
 import ./ramp { Ramp }
 
@@ -130,11 +129,11 @@ fn pick_mark(wish: Color, edit taken: List<Color>, edit seen: List<Look>) -> Col
 // Returns what shows where a color is laid over a gray page, from 0 for black to 255 for white.
 fn over_gray(color: Color, page: u8) -> Color {
   alpha = Int(color.alpha())
-  [red, green, blue] = arrays.map([color.red(), color.green(), color.blue()], channel => {
+  channels = [color.red(), color.green(), color.blue()].map(channel => {
     u8((channel * alpha + page * (255 - alpha) + 127) / 255)
   })
 
-  colors.rgb(red, green, blue)
+  colors.rgb(channels[0], channels[1], channels[2])
 }
 
 // A color's place in Oklab, where distance follows what the eye sees. It leaves out alpha.
