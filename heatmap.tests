@@ -66,3 +66,19 @@ test "some rows of a picture can be painted again" {
   expect map.picture.pixel(1, 0) == colors.rgb(255, 255, 255)
   expect map.picture.pixel(0, 1) == grays.missing and map.picture.pixel(1, 1) == grays.above
 }
+
+test "a bump that fades to nothing is shown from zero to its peak" {
+  // The first never reaches zero, the second does in its corners, and the third is mostly zeros.
+  cells = samples.bump(each(18.0, 2.0, 0.5))
+  map = if each(true, false) {
+    colorize(cells, 64, 64, grays)
+  } else {
+    colorize(cells.map(cell => F32(cell)), 64, 64, grays)
+  }
+
+  expect map.legend.scale.kind == :straight
+  expect map.legend.ticks.map(tick => tick.label).join(" ") == "0 10 20 30 40 50 60 70 80 90 100"
+  expect map.counts == Counts {}
+  expect map.picture.pixel(32, 32) == colors.rgb(255, 255, 255)
+  expect choose_scale(cells).numbers == map.legend.scale.numbers
+}
