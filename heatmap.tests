@@ -82,3 +82,27 @@ test "a bump that fades to nothing is shown from zero to its peak" {
   expect map.picture.pixel(32, 32) == colors.rgb(255, 255, 255)
   expect choose_scale(cells).numbers == map.legend.scale.numbers
 }
+
+test "any plume that fades to nothing shows its peak, and its slopes in other colors" (seed: u32) {
+  var rng = random.new(seed)
+  (width, height) = (rng.between(40, 64), rng.between(40, 64))
+  (at_x, at_y) = (rng.below(width), rng.below(height))
+  peak = F64(10).pow(200.0 * rng.float() - 100.0)
+
+  // It's pointed or flat on top, and falls by 20 to 2,000 powers of ten within 20 cells of its
+  // peak.
+  (bluntness, fall) = (1.0 + 2.0 * rng.float(), 20.0 * F64(100).pow(rng.float()))
+  cells = List.filled_by(width * height, i => {
+    distance = F64(i % width - at_x).hypot(F64(i / width - at_y)) / 20.0
+    is_missing = distance > 0.0 and rng.chance(0.02)
+    if is_missing { nan } else { peak * F64(10).pow(-fall * distance.pow(bluntness)) }
+  })
+
+  map = colorize(cells, width, height, grays)
+  expect map.counts.below == 0 and map.counts.above == 0
+
+  // The palette runs from black to white, so a color's first byte says how far up the bar it is.
+  shade = Int(map.picture.rgba[(at_y * width + at_x) * 4])
+  expect shade > 200
+  expect shade - Int(map.legend.color_of(peak / 2.0).red()) > 100
+}

@@ -106,6 +106,14 @@ test "the scale is the one that a sorted sample gives" (seed: u32) {
   expect_plain_choice(cells.map(cell => cell.to_int_clamped()))
 }
 
+test "a grid fades just when a sorted sample says so" (seed: u32) {
+  var rng = random.new(seed)
+  cells = samples.faint_cells(rng.below([10, 600, 6000][rng.below(3)]), edit rng)
+  expect_plain_choice(cells)
+  expect_plain_choice(cells.map(cell => F32(cell)))
+  expect_plain_choice(cells.map(cell => cell.to_int_clamped()))
+}
+
 test "half of the values have to be crowded for a logarithmic scale" {
   (crowded, others) = (each(1..5), each(1..5))
   cells = List.filled_by(crowded, i => 1 + i) + List.filled_by(others, i => 1000 + i)

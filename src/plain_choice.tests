@@ -10,7 +10,17 @@ pub fn choose_scale<N: Number>(cells: [N]) -> Scale {
   taken = Sample { background, values }
   bulk = bulk_of(taken)
 
-  if is_crowded_low(taken, bulk) and not cells.any(cell => F64(cell) <= 0.0) {
+  all = if background is some(common) { (values + [common]).sorted() } else { values }
+  if all.all(value => value >= 0.0)
+      and is_crowded_low(taken, bulk)
+      and all.first_where(value => value > 0.0 and bulk.low <= value <= bulk.high) is some(least)
+      and bulk.high > 1e15 * least {
+    return cover(:straight, Span { low: 0.0, high: all[all.size - 1] })
+  }
+
+  if is_crowded_low(taken, bulk)
+      and bulk.high >= bulk.low * 100.0
+      and not cells.any(cell => F64(cell) <= 0.0) {
     ratio = bulk.high / bulk.low
     return cover(:logarithmic, bulk.stretched(taken, bulk.low / ratio, bulk.high * ratio))
   }
@@ -49,9 +59,7 @@ fn Span.including(self, value: F64) -> Span {
 
 fn is_crowded_low(taken: Sample, bulk: Span) -> Bool {
   median = taken.values.get((taken.values.size - 1) / 2) else return false
-  bulk.low > 0.0
-    and bulk.high >= bulk.low * 100.0
-    and median - bulk.low < (bulk.high - bulk.low) / 10.0
+  median - bulk.low < (bulk.high - bulk.low) / 10.0
 }
 
 fn is_balanced(span: Span) -> Bool { min(-span.low, span.high) * 4.0 >= max(-span.low, span.high) }

@@ -128,3 +128,24 @@ pub fn bump(spread: F64) -> List<F64> {
     100.0 * (-F64(x * x + y * y) / spread).exp()
   })
 }
+
+// Returns cells that are on either side of each condition for fading. They span any number of
+// powers of ten, often about fifteen, and may have a background, zeros, or a few strays.
+pub fn faint_cells(size: Size, edit rng: Rng) -> List<F64> {
+  top = any_positive(edit rng)
+  powers = [rng.float() * 30.0, 14.5 + rng.float(), rng.float() * 700.0][rng.below(3)]
+  faint_share = [0.01, 0.45, 1.0][rng.below(3)]
+  var cells = List.filled_by(size, _ => {
+    top * if rng.chance(faint_share) { F64(10).pow(-powers * rng.float()) } else { rng.float() }
+  })
+
+  odd = [0.0, -0.0, top, top * 1e-20, top * 1e6, -5e-324, -top, F64.nan(), -F64.infinity()]
+  for value in rng.sample(odd, rng.below(4)) {
+    share = [0.003, 0.02, 0.7][rng.below(3)]
+    for edit cell in cells {
+      if rng.chance(share) { cell = value }
+    }
+  }
+
+  cells
+}
