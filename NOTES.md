@@ -4,7 +4,7 @@
 - **What is a missing cell?** SPEC.md doesn't say. Here it's a NaN. A stand-in such as -9999 is an ordinary number.
 - **Where is a two-sided scale's middle?** Here it's always zero, and both sides reach equally far.
 - **How is an out-of-range cell marked?** Here each end has a color of its own, apart from the palette's, so that a cell which fell off can't pass for the end's value.
-- **Should a logarithmic scale have a widest span?** Here it has none. A smooth bump of height 100, whose tails fade toward zero without reaching it, can get a scale from 1e-300 to 1e50, on which 1 and 100 look alike. It could instead keep the top few powers of ten, and let the tails fall off.
+- **When a background widens the bulk, are the values that it passes over in the bulk?** Here they are, since the bulk is a range. So in a grid that's mostly zeros, the sample's very smallest positive value counts toward fading, even a lone 1e-30. They could instead stay out, as the lowest hundredth does in other grids.
 - **Should an F32 cell be read as the number that it prints as?** Here a cell is read as the nearest F64. So the F32 0.3, which is a little more than 0.3, falls off a scale that ends there. It could instead be compared with the ends as F32s, but then its color wouldn't always be that of the same value in an F64 grid.
 - **What's behind a translucent palette?** Here the marks stand out on a white page and on a black one. Over another color, or a map, a shade may look like a mark. The caller could instead name the page's color, or the marks.
 
@@ -16,13 +16,15 @@
 5. The counts are exact: every cell that fell off an end is counted and marked, and no other is.
 6. A larger value is never drawn nearer the palette's start than a smaller one.
 7. The legend's numbers are round, and each label says exactly the value that it stands beside.
+8. A grid that fades has no sampled finite value off either end of its chosen scale. README.md says when a grid fades.
 
 ## Other rules
 - An infinity is out of range, and isn't missing. Negative infinity rules out a logarithmic scale.
 - The same grid always gets the same scale. Its sample is spread evenly over its rows and columns.
-- The bulk of a sample is all but its lowest and highest hundredth. An outlier is further from the bulk than the bulk is wide, by ratio on a logarithmic scale. A sample of under 100 values has none.
+- The bulk of a sample is all but its lowest and highest hundredth. An outlier is further from the bulk than the bulk is wide, by ratio on a logarithmic scale. A sample of under 100 values has none, and nor does that of a grid that fades.
 - A cell that the sample didn't see may fall off an end without being an outlier.
-- If more than half of a sample's values are the same, the scale covers that value, and is otherwise chosen from the rest.
+- If more than half of a sample's values are the same, that value is its background. The bulk is widened to include it, and the scale is otherwise chosen from the rest, so it's left out when crowding is judged.
+- Zeros of either sign, infinities and missing cells don't keep a grid from fading. Nor does a negative cell that the sample didn't see, which falls off the low end.
 - A grid with one value gets a straight scale from zero to that value. One with only zeros, or with no finite value, gets 0 to 1.
 - On a logarithmic scale that the caller passes in, zero and negative cells fall off the low end.
 - A legend has from 2 to 11 ticks, with one at each end. An end that no F64 can round outward stops at the largest float, or at the smallest positive one.

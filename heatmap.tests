@@ -106,3 +106,9 @@ test "any plume that fades to nothing shows its peak, and its slopes in other co
   expect shade > 200
   expect shade - Int(map.legend.color_of(peak / 2.0).red()) > 100
 }
+
+test "a grid that fades is painted on the caller's scale, however wide" {
+  wide = Scale.covering(:logarithmic, 1e-50, 100.0)
+  scale = colorize(samples.bump(18.0), 64, 64, grays, wide).legend.scale
+  expect (scale.kind, scale.low, scale.high) == (:logarithmic, 1e-50, 1e10)
+}

@@ -33,6 +33,13 @@ fn check<N: Number>(cells: [N], kind: Kind, palette: Palette) {
   Console.print("{kind.name} from {scale.low} to {scale.high}: {counts}")
 }
 
+fn plume(spread: F64) -> List<F64> {
+  List.filled_by(width * height, i => {
+    (x, y) = (i % width - width / 2, i / width - height / 2)
+    100.0 * (-F64(x * x + y * y) / spread).exp()
+  })
+}
+
 fn main() {
   var rng = random.new(1)
   palette = Palette.new(List.filled_by(16, _ => {
@@ -55,6 +62,10 @@ fn main() {
   check(skewed.map(x => max(x * 1e-308, 5e-324)), :logarithmic, palette)
   skewed[rng.below(skewed.size)] = 0.0
   check(skewed, :straight, palette)
+
+  // These fade. Most of the second is zeros, so it's searched.
+  check(plume(1e4), :straight, palette)
+  check(plume(18.0).map(x => F32(x)), :straight, palette)
 
   // These are searched, and painted from what's found. The third has missing and infinite cells
   // too.

@@ -24,15 +24,59 @@ pub data Candidates { logarithmic: Scale?, even: Scale }
 pub fn candidates_for(taken: Sample) -> Candidates {
   claim if result.logarithmic is some(scale) { scale.kind is :logarithmic }
   claim result.even.kind != :logarithmic
+  claim if fades(taken, bulk_of(taken).0) {
+    result.logarithmic is none and result.even.kind is :straight and covers(result.even, taken)
+  }
 
   (bulk, tails) = bulk_of(taken)
+  if fades(taken, bulk) {
+    return Candidates { logarithmic: none, even: up_to_peak(taken, bulk) }
+  }
+
   Candidates { logarithmic: logarithmic_for(taken, bulk, tails), even: even_for(bulk, tails) }
+}
+
+// Whether no sampled value falls off either end.
+spec fn covers(scale: Scale, taken: Sample) -> Bool {
+  (every value in taken.values { scale.low <= value <= scale.high })
+    and if taken.background is some(value) { scale.low <= value <= scale.high }
+}
+
+// Whether the values trail off toward zero, as a plume's do. A logarithmic scale would spend its
+// colors on those tails, and the peak is so far above the bulk that it could pass for outliers.
+fn fades(taken: Sample, bulk: Span) -> Bool {
+  bulk.low >= 0.0
+    and has_faint_value(taken, bulk)
+    and is_crowded_low(taken, bulk)
+    and taken.values.all(value => value >= 0.0)
+}
+
+simd fn has_faint_value(taken: Sample, bulk: Span) -> Bool {
+  if bulk.low > 0.0 { return is_faint(bulk.low, bulk) }
+
+  // This bulk reaches zero, so no positive value is under it.
+  if taken.background is some(background) and is_faint(background, bulk) { return true }
+  taken.values.count(value => is_faint(value, bulk)) > 0
+}
+
+// Whether a value is positive, and yet next to nothing beside the bulk's high end.
+inline fn is_faint(value: F64, bulk: Span) -> Bool { value > 0.0 and bulk.high > value * 1e15 }
+
+fn up_to_peak(taken: Sample, bulk: Span) -> Scale {
+  peak = taken.values.max() else panic("a grid that fades has values")
+
+  // The bulk has the background, which may be higher.
+  cover(:straight, Span { low: 0.0, high: max(peak, bulk.high) })
 }
 
 fn logarithmic_for(taken: Sample, bulk: Span, tails: [F64]) -> Scale? {
   claim if result is some(scale) { scale.kind is :logarithmic }
 
-  if not is_crowded_low(taken, bulk) or has_zero_or_less(tails) { return none }
+  spans_two_powers = bulk.low > 0.0 and bulk.high >= bulk.low * 100.0
+  if not spans_two_powers or not is_crowded_low(taken, bulk) or has_zero_or_less(tails) {
+    return none
+  }
+
   ratio = bulk.high / bulk.low
   cover(:logarithmic, bulk.stretched(tails, bulk.low / ratio, bulk.high * ratio))
 }
@@ -78,13 +122,10 @@ fn Span.including(self, value: F64) -> Span {
   Span { low: min(@low, value), high: max(@high, value) }
 }
 
-// Whether the values span two powers of ten, and a straight scale would crowd half of them into its
-// lowest tenth.
+// Whether a straight scale over the bulk would crowd half of the values into its lowest tenth.
 simd fn is_crowded_low(taken: Sample, bulk: Span) -> Bool {
   tenth = (bulk.high - bulk.low) / 10.0
-  bulk.low > 0.0
-    and bulk.high >= bulk.low * 100.0
-    and not taken.values.is_empty()
+  not taken.values.is_empty()
     and taken.values.count(value => value - bulk.low < tenth) * 2 >= taken.values.size
 }
 

@@ -47,6 +47,13 @@ test "a zero rules out a logarithmic scale even if the bulk's ratio overflows" {
   expect choose_scale(cells).kind == :straight
 }
 
+test "a zero rules out a logarithmic scale even if the outliers' fence underflows to it" {
+  var cells = by_ratio(200).map(cell => cell * 1e-320)
+  expect choose_scale(cells).kind == :logarithmic
+  cells[0] = 0.0
+  expect choose_scale(cells).kind == :straight
+}
+
 test "far outliers don't stretch the scale, but a near peak does" {
   var cells = List.filled_by(1000, i => F64(i % 50))
   (cells[3], cells[4]) = (1e9, -1e9)
@@ -63,6 +70,55 @@ test "a few values on a background set the scale" {
   var cells = List.filled(100_000, 0.0)
   (cells[12], cells[77_777]) = (340.0, 12.0)
   expect chosen(cells) == "straight 0 350"
+}
+
+// Returns the scale, and how many cells are below and above it.
+fn fallen(cells: [F64]) -> (Text, Int, Int) {
+  scale = choose_scale(cells)
+  (chosen(cells), cells.count(cell => cell < scale.low), cells.count(cell => cell > scale.high))
+}
+
+test "a grid fades only if its bulk spans more than fifteen powers of ten" {
+  expect chosen(samples.bump(200.0)) == "logarithmic 0.001 100"
+  expect fallen([1.0, 2.0, 3.0, 1e15]) == ("logarithmic 1 10000000000000000", 0, 0)
+  expect fallen([1.0, 2.0, 3.0, 2e15]) == ("straight 0 2000000000000000", 0, 0)
+  expect chosen([1, 2, 3, 1_000_000_000_000_001]) == "straight 0 1200000000000000"
+
+  cells = [1e-30] + List.filled_by(199, i => F64(10).pow(F64(i) / 50.0))
+  expect fallen(cells) == ("logarithmic 1 10000", 1, 0)
+}
+
+test "a grid doesn't fade unless it's crowded low" {
+  cells = List.filled(10, 1e-30) + List.filled_by(189, i => F64(i + 1)) + [1e6]
+  expect fallen(cells) == ("straight 0 200", 0, 1)
+}
+
+test "a negative value keeps a grid from fading, but -0, an infinity or a missing cell doesn't" {
+  var cells = samples.bump(18.0)
+  cells[0] = -1.0
+  expect chosen(cells) == "straight -20 100"
+
+  cells = samples.bump(2.0)
+  cells[0] = each(-0.0, nan, infinity, -infinity)
+  expect chosen(cells) == "straight 0 100"
+  cells[0] = -5e-324
+  expect choose_scale(cells).high < 1.0
+}
+
+test "a sampled spike sets the top of a fading grid's scale" {
+  var cells = samples.bump(18.0)
+  cells[0] = 1e6
+  expect fallen(cells) == ("straight 0 1000000", 0, 0)
+  cells[0] = F64.max_value()
+  expect choose_scale(cells).high == F64.max_value()
+}
+
+test "a background is in the bulk of a grid that fades, and so is all that it widens it over" {
+  rest = List.filled_by(199, i => F64(10).pow(F64(i) / 50.0)) + [1e6]
+  expect fallen(rest + List.filled(300, 0.0)) == ("straight 0 10000", 0, 1)
+  expect fallen(rest + List.filled(300, 1e-30) + [0.0]) == ("straight 0 1000000", 0, 0)
+  expect fallen(rest + List.filled(300, 0.0) + [1e-30]) == ("straight 0 1000000", 0, 0)
+  expect fallen([1e-30, 2e-30, 5.0, 5.0, 5.0]) == ("straight 0 5", 0, 0)
 }
 
 test "a grid with one value, or none, gets a scale from zero" {
