@@ -1,12 +1,7 @@
 # Notes
 
 ## Open questions
-- **What is a missing cell?** SPEC.md doesn't say. Here it's a NaN. A stand-in such as -9999 is an ordinary number.
-- **Where is a two-sided scale's middle?** Here it's always zero, and both sides reach equally far.
-- **How is an out-of-range cell marked?** Here each end has a color of its own, apart from the palette's, so that a cell which fell off can't pass for the end's value.
 - **When a background widens the bulk, are the values that it passes over in the bulk?** Here they are, since the bulk is a range. So in a grid that's mostly zeros, the sample's very smallest positive value counts toward fading, even a lone 1e-30. They could instead stay out, as the lowest hundredth does in other grids.
-- **Should an F32 cell be read as the number that it prints as?** Here a cell is read as the nearest F64. So the F32 0.3, which is a little more than 0.3, falls off a scale that ends there. It could instead be compared with the ends as F32s, but then its color wouldn't always be that of the same value in an F64 grid.
-- **What's behind a translucent palette?** Here the marks stand out on a white page and on a black one. Over another color, or a map, a shade may look like a mark. The caller could instead name the page's color, or the marks.
 
 ## Rules that must always hold
 1. Equal values get identical colors, wherever they are in the grid. That includes 0 and -0.
@@ -19,10 +14,15 @@
 8. A grid that fades has no sampled finite value off either end of its chosen scale. README.md says when a grid fades.
 
 ## Other rules
+- A missing cell is a NaN. A stand-in such as -9999 is an ordinary number.
+- A cell is read as the nearest F64, so the F32 0.3 falls off a scale that ends at 0.3.
+- A chosen two-sided scale has zero in its middle, and both sides reach equally far.
+- Each end has a mark of its own, apart from the palette's colors, so that a cell which fell off can't pass for the end's value.
 - An infinity is out of range, and isn't missing. Negative infinity rules out a logarithmic scale.
 - The same grid always gets the same scale. Its sample is spread evenly over its rows and columns.
 - The bulk of a sample is all but its lowest and highest hundredth. An outlier is further from the bulk than the bulk is wide, by ratio on a logarithmic scale. A sample of under 100 values has none, and nor does that of a grid that fades.
 - A cell that the sample didn't see may fall off an end without being an outlier.
+- Rare real values, such as the diagonal of a large correlation matrix, may fall off an end, since they're marked and counted.
 - If more than half of a sample's values are the same, that value is its background. The bulk is widened to include it, and the scale is otherwise chosen from the rest, so it's left out when crowding is judged.
 - Zeros of either sign, infinities and missing cells don't keep a grid from fading. Nor does a negative cell that the sample didn't see, which falls off the low end.
 - A grid with one value gets a straight scale from zero to that value. One with only zeros, or with no finite value, gets 0 to 1.
@@ -31,4 +31,5 @@
 - Labels are plain digits, unless one would be over 8 characters and exponents are shorter. A drawn legend leaves out a label that would overlap another, but never an end's.
 - Colors are evenly spaced, and mixed in 256 steps, channel by channel in sRGB. Alpha is mixed like the others, and the marks are opaque.
 - Missing cells get the color nearest to gray that stands out from the palette. Each end's mark is the one nearest to that end's color that stands out.
+- The marks are picked to stand out on a white page and on a black one, and for no other background.
 - A grid with no cells makes an empty picture.

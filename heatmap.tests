@@ -22,6 +22,15 @@ test "missing and out-of-range cells are marked and counted" {
   expect map.picture.pixel(0, 1) == grays.above and map.picture.pixel(1, 1) == grays.above
 }
 
+test "an F32 cell is read as the nearest F64, so a scale has to cover that" {
+  cells: List<F32> = [0.1, 0.3]
+  expect colorize(cells, 2, 1, grays, Scale.covering(:straight, 0.0, 0.3)).counts
+    == Counts { above: 1 }
+
+  map = colorize(cells, 2, 1, grays, Scale.covering(:straight, 0.0, F64(F32(0.3))))
+  expect map.legend.scale.high == 0.35 and map.counts == Counts {}
+}
+
 test "a grid whose shape doesn't match its cells is refused" {
   (width, height) = each((2, 2), (7, 1), (0, 6), (-2, -3), (Int.max_value(), 6))
   expect colorize([1, 2, 3, 4, 5, 6], width, height, grays) fails BadShape { cells: 6, .. }
