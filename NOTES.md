@@ -1,17 +1,21 @@
 # Notes
 
 ## Open questions
-- **When a background widens the bulk, are the values that it passes over in the bulk?** Here they are, since the bulk is a range. So in a grid that's mostly zeros, the sample's very smallest positive value counts toward fading, even a lone 1e-30. They could instead stay out, as the lowest hundredth does in other grids.
+None.
 
 ## Rules that must always hold
 1. Equal values get identical colors, wherever they are in the grid. That includes 0 and -0.
-2. A cell has the color that the legend shows for its value.
+2. A cell has the color that the legend shows for its value, and so does a view's pixel.
 3. A missing cell has a color that no real value has, in range or out of it.
 4. A logarithmic scale is never chosen for a grid with a zero or a negative number, even one that the sample didn't see.
-5. The counts are exact: every cell that fell off an end is counted and marked, and no other is.
+5. The counts are exact: every cell that fell off an end is counted and marked, and no other is. A view counts each of its window's cells once, even one that its summary hides, and marks a pixel just when the pixel's value is off an end.
 6. A larger value is never drawn nearer the palette's start than a smaller one.
 7. The legend's numbers are round, and each label says exactly the value that it stands beside.
 8. A grid that fades has no sampled finite value off either end of its chosen scale. README.md says when a grid fades.
+9. Shrinking never loses an extreme. Every real cell in a view's window is covered by a pixel whose value is at least its own under highest, and at most its own under lowest.
+10. A view of the whole grid at its own size has `colorize`'s picture, legend and counts, under every summary.
+11. A view's scale is the one that it's given, or else the whole grid's, whatever its size, summary or window.
+12. A pixel is missing only if all its cells are. A mean is never outside its cells' lowest and highest, and finite cells never overflow it.
 
 ## Other rules
 - A missing cell is a NaN. A stand-in such as -9999 is an ordinary number.
@@ -24,6 +28,7 @@
 - A cell that the sample didn't see may fall off an end without being an outlier.
 - Rare real values, such as the diagonal of a large correlation matrix, may fall off an end, since they're marked and counted.
 - If more than half of a sample's values are the same, that value is its background. The bulk is widened to include it, and the scale is otherwise chosen from the rest, so it's left out when crowding is judged.
+- The values that a background's widening passes over are in the bulk. So in a grid that's mostly zeros, the sample's very smallest positive value counts toward fading, even a lone 1e-30.
 - Zeros of either sign, infinities and missing cells don't keep a grid from fading. Nor does a negative cell that the sample didn't see, which falls off the low end.
 - A grid with one value gets a straight scale from zero to that value. One with only zeros, or with no finite value, gets 0 to 1.
 - On a logarithmic scale that the caller passes in, zero and negative cells fall off the low end.
@@ -32,4 +37,7 @@
 - Colors are evenly spaced, and mixed in 256 steps, channel by channel in sRGB. Alpha is mixed like the others, and the marks are opaque.
 - Missing cells get the color nearest to gray that stands out from the palette. Each end's mark is the one nearest to that end's color that stands out.
 - The marks are picked to stand out on a white page and on a black one, and for no other background.
-- A grid with no cells makes an empty picture.
+- A grid with no cells makes an empty picture, but a view of it fails.
+- A view that's wrong in several ways fails for its grid's shape first, then for its picture's size, and then for its window.
+- A mean's rounding is slight beside its largest cell, and not beside the mean itself. So where huge cells cancel, as in 1e20, 1 and -1e20, the small ones may be lost.
+- A mean is the same on any processor, and on any number of cores.
