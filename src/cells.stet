@@ -1,0 +1,12 @@
+// A grid's cells, by column and row.
+
+import ./axis { Span }
+
+pub data Grid<N: Number> { cells: [N], width: Size, height: Size }
+  where width * height == cells.size
+
+pub fn Grid.has(self, columns: Span, rows: Span) -> Bool {
+  columns.end <= @width and rows.end <= @height
+}
+
+pub inline fn Grid.at(self, column: Size, row: Size) -> F64 { F64(@cells[row * @width + column]) }
