@@ -1,0 +1,40 @@
+import random { Rng }
+import ./axis { Span }
+import ./plain_view
+import ./samples
+
+fn any_axis(size: Size, edit rng: Rng) -> Axis {
+  start = if rng.chance(0.5) { 0 } else { rng.below(size) }
+  end = if rng.chance(0.5) { size } else { start + 1 + rng.below(size - start) }
+  pixels = 1 + rng.below(min(end - start, [3, 30, 3000][rng.below(3)]))
+  Axis { span: Span { start, end }, pixels }
+}
+
+fn expect_plain_answer(grid: Grid<F64>, across: Axis, down: Axis, summary: Summary, scale: Scale) {
+  (values, counts) = shrink(grid, across, down, summary, scale)
+  columns = (across.span.start, across.span.size())
+  rows = (down.span.start, down.span.size())
+  expect counts
+    == plain_view.counts_of(plain_view.cells_in(grid.cells, grid.width, columns, rows), scale)
+
+  expect values.size == across.pixels * down.pixels
+  for i, value in values {
+    under = plain_view.cells_in(
+      grid.cells,
+      grid.width,
+      plain_view.covered(i % across.pixels, across.pixels, columns.0, columns.1),
+      plain_view.covered(i / across.pixels, down.pixels, rows.0, rows.1),
+    )
+
+    expect plain_view.is_summary(value, summary, under)
+  }
+}
+
+test "each value is the summary of its pixel's cells, and each cell is counted once" (seed: u32) {
+  var rng = random.new(seed)
+  (width, height) = (1 + rng.below(70), 1 + rng.below(20))
+  scale = samples.any_scale(edit rng)
+  cells = samples.cells_for(scale, width * height, edit rng)
+  (across, down) = (any_axis(width, edit rng), any_axis(height, edit rng))
+  expect_plain_answer(Grid { cells, width, height }, across, down, Summary.all[rng.below(3)], scale)
+}
