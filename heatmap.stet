@@ -4,6 +4,7 @@
 
 pub module
 
+import ./src/cells { Grid }
 import ./src/choice
 import ./src/grid
 import ./src/legend
@@ -12,6 +13,8 @@ import ./src/paint as painting
 import ./src/palette
 import ./src/picture
 import ./src/scale
+import ./src/tally
+import ./src/view as viewing
 
 pub type Palette = palette.Palette
 pub type BadPalette = palette.BadPalette
@@ -24,6 +27,12 @@ pub type Tick = legend.Tick
 pub type Position = legend.Position
 pub type Picture = picture.Picture
 pub type Counts = painting.Counts
+pub type View = viewing.View
+pub type Summary = tally.Summary
+pub type Window = viewing.Window
+pub type Tooltip = viewing.Tooltip
+pub type BadSize = viewing.BadSize
+pub type BadWindow = viewing.BadWindow
 
 // The picture has one pixel for each cell.
 pub data Heatmap { picture: Picture, legend: Legend, counts: Counts }
@@ -66,10 +75,7 @@ pub fn colorize<N: Number>(
     every cell in cells { not F64(cell) <= 0.0 }
   }
 
-  if width < 0 or height < 0 or width.checked_mul(height) != cells.size {
-    fail BadShape { width, height, cells: cells.size }
-  }
-
+  check_shape(cells.size, width, height)
   painted = if scale is some(given) {
     grid.paint_on(cells, given, palette)
   } else {
@@ -81,6 +87,32 @@ pub fn colorize<N: Number>(
   drawn = Picture { width, height, rgba: take painted.rgba }
   proof picture.pixels_are_in_order(drawn)
   Heatmap { picture: drawn, legend: key, counts: painted.counts }
+}
+
+// Fits a grid, or a window on it, to a picture of 1 to 8,192 pixels each way. Each pixel shows the
+// summary of the cells that it covers. Unless it's given a scale, it has the whole grid's.
+pub fn view<N: Number>(
+  cells: [N],
+  width: Int,
+  height: Int,
+  palette: Palette,
+  picture_width: Int,
+  picture_height: Int,
+  summary: Summary,
+  scale: Scale? = none,
+  window: Window? = none,
+) -> View fails BadShape | BadSize | BadWindow {
+  check_shape(cells.size, width, height)
+  whole = Grid { cells, width, height }
+  shown = window else Window { left: 0, top: 0, width, height }
+  (across, down) = viewing.axes_for(whole, shown, picture_width, picture_height)
+  viewing.fit(whole, across, down, summary, scale else choice.choose_scale(cells), palette)
+}
+
+fn check_shape(cells: Size, width: Int, height: Int) fails BadShape {
+  if width < 0 or height < 0 or width.checked_mul(height) != cells {
+    fail BadShape { width, height, cells }
+  }
 }
 
 // Returns the scale that `colorize` would choose for these cells.

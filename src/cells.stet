@@ -2,8 +2,8 @@
 
 import ./axis { Span }
 
-pub data Grid<N: Number> { cells: [N], width: Size, height: Size }
-  where width * height == cells.size
+pub data Grid<N: Number> { cells: [N], width: Int, height: Int }
+  where width >= 0 and height >= 0 and width * height == cells.size
 
 pub fn Grid.has(self, columns: Span, rows: Span) -> Bool {
   columns.end <= @width and rows.end <= @height

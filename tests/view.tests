@@ -1,0 +1,162 @@
+// Views, as a caller sees them.
+
+import colors
+import heatmap { BadShape, BadSize, BadWindow, Counts, Scale, Summary, View, Window, view }
+import /src/samples
+
+const nan = F64.nan()
+const infinity = F64.infinity()
+const grays = samples.palette_of("black white")
+const eight = [1, 2, 3, 4, 5, 6, 7, 8]
+const patchy = [nan, nan, nan, 4.0, -5.0, 6.0, 2.0, 99.0]
+
+// Returns the pixels' values, with a slash between rows, once it has checked their colors.
+fn shown(panel: View) -> Text {
+  var rows = List<Text>()
+  for y in 0..panel.picture.height {
+    var row = List<Text>()
+    for x in 0..panel.picture.width {
+      value = (panel.tooltip(x, y) else panic("it's inside")).value
+      expect panel.picture.pixel(x, y) == panel.legend.color_of(value)
+      row.push(if value.is_nan() { "missing" } else { "{value}" })
+    }
+
+    rows.push(row.join(" "))
+  }
+
+  rows.join(" / ")
+}
+
+fn scale_of(panel: View) -> Text {
+  "{panel.legend.scale.kind.name} from {panel.legend.scale.low} to {panel.legend.scale.high}"
+}
+
+test "a pixel shows the summary of its cells, whether they're floats or whole numbers" {
+  (summary, expected) =
+    each((Summary.highest, "6 8"), (Summary.lowest, "1 3"), (Summary.mean, "3.5 5.5"))
+  panel = if each(true, false) {
+    view(eight, 4, 2, grays, 2, 1, summary)
+  } else {
+    view(eight.map(cell => F64(cell)), 4, 2, grays, 2, 1, summary)
+  }
+
+  expect shown(panel) == expected
+  expect scale_of(panel) == "straight from 1 to 8"
+}
+
+test "a view may shrink one way and enlarge the other" {
+  expect shown(view(eight, 4, 2, grays, 2, 4, :highest)) == "2 4 / 2 4 / 6 8 / 6 8"
+  expect shown(view(eight, 4, 2, grays, 8, 1, :lowest)) == "1 1 2 2 3 3 4 4"
+}
+
+test "the cells needn't divide evenly among the pixels" {
+  row = [10, 20, 30, 40, 50]
+  panel = view(row, 5, 1, grays, 2, 1, :mean)
+  expect shown(panel) == "15 40"
+  expect panel.tooltip(1, 0)?.cells == Window { left: 2, top: 0, width: 3, height: 1 }
+  expect shown(view(row, 5, 1, grays, 7, 1, each(Summary.all))) == "10 10 20 30 30 40 50"
+}
+
+test "a pixel is marked for its own value, and the counts are of cells" {
+  scale = Scale.covering(:straight, 0.0, 10.0)
+  highest = view(patchy, 8, 1, grays, 4, 1, :highest, scale)
+  expect shown(highest) == "missing 4 6 99" and highest.picture.pixel(3, 0) == grays.above
+
+  lowest = view(patchy, 8, 1, grays, 4, 1, :lowest, scale)
+  expect shown(lowest) == "missing 4 -5 2" and lowest.picture.pixel(2, 0) == grays.below
+
+  mean = view(patchy, 8, 1, grays, 4, 1, :mean, scale)
+  expect shown(mean) == "missing 4 0.5 50.5" and mean.picture.pixel(3, 0) == grays.above
+  expect mean.picture.pixel(0, 0) == grays.missing
+
+  (width, height) = each((4, 1), (16, 2))
+  expect view(patchy, 8, 1, grays, width, height, each(Summary.all), scale).counts
+    == Counts { below: 1, above: 1, missing: 3 }
+}
+
+test "a mean doesn't round past its cells, or overflow" {
+  tenths = view([0.1, 0.1, 0.1], 3, 1, grays, 1, 1, :mean, Scale.covering(:straight, 0.0, 0.1))
+  expect shown(tenths) == "0.1" and tenths.picture.pixel(0, 0) == colors.rgb(255, 255, 255)
+  expect shown(view([1e308, 1.5e308], 2, 1, grays, 1, 1, :mean)) == "1.25e+308"
+  expect shown(view([u16(65535), u16(65534)], 2, 1, grays, 1, 1, :mean)) == "65534.5"
+}
+
+test "a mean with an infinite cell is marked" {
+  expect view([-infinity, 3.0], 2, 1, grays, 1, 1, :mean).picture.pixel(0, 0) == grays.below
+
+  both = view([-infinity, infinity], 2, 1, grays, 1, 1, :mean)
+  expect both.picture.pixel(0, 0) == grays.above and both.counts == Counts { below: 1, above: 1 }
+}
+
+test "a window has its own cells and counts, on the whole grid's scale" {
+  summary = each(Summary.all)
+  window = Window { left: 1, top: 1, width: 3, height: 1 }
+  panel = view(eight, 4, 2, grays, 3, 1, summary, window: window)
+  expect shown(panel) == "6 7 8" and scale_of(panel) == "straight from 1 to 8"
+  expect panel.tooltip(0, 0)?.cells == Window { left: 1, top: 1, width: 1, height: 1 }
+
+  scale = Scale.covering(:straight, 0.0, 10.0)
+  expect view(patchy, 8, 1, grays, 3, 1, summary, scale, Window {
+    ..window,
+    left: 2,
+    top: 0,
+  }).counts == Counts { below: 1, missing: 1 }
+}
+
+test "the mean is the ordinary one on a logarithmic scale, which a zero anywhere rules out" {
+  panel = view([1, 10, 100, 1000], 4, 1, grays, 2, 1, :mean)
+  expect shown(panel) == "5.5 550" and scale_of(panel) == "logarithmic from 1 to 1000"
+
+  window = each(none, Window { left: 1, top: 0, width: 4, height: 1 })
+  expect scale_of(view([0, 1, 10, 100, 1000], 5, 1, grays, 2, 1, :mean, window: window))
+    == "straight from 0 to 1000"
+}
+
+test "a point outside the picture has no tooltip" {
+  (x, y) = each((-1, 0), (0, -1), (2, 0), (0, 3), (Int.max_value(), Int.min_value()))
+  expect view(eight, 4, 2, grays, 2, 3, :mean).tooltip(x, y) is none
+}
+
+test "a picture is from 1 to 8,192 pixels each way" {
+  size = each(0, -1, 8193, Int.max_value(), Int.min_value())
+  expect view(eight, 4, 2, grays, size, 1, :mean) fails BadSize { height: 1, .. }
+  expect view(eight, 4, 2, grays, 1, size, :mean) fails BadSize { width: 1, .. }
+}
+
+test "a picture may be as wide or as high as the limit" {
+  expect view(eight, 4, 2, grays, 8192, 1, :highest).tooltip(8191, 0)?.value == 8.0
+  expect view(eight, 4, 2, grays, 1, 8192, :lowest).tooltip(0, 8191)?.value == 5.0
+}
+
+test "a window has to have cells, and lie inside the grid" {
+  (largest, least) = (Int.max_value(), Int.min_value())
+  (start, size) =
+    each((-1, 1), (0, 0), (2, -1), (2, 3), (4, 1), (1, largest), (largest, 1), (least, least))
+  wide = Window { left: start, top: 0, width: size, height: 1 }
+  expect view(eight, 4, 2, grays, 2, 1, :mean, window: wide) fails BadWindow { .. }
+
+  high = Window { left: 0, top: start, width: 1, height: size }
+  expect view(eight, 2, 4, grays, 2, 1, :mean, window: high) fails BadWindow { .. }
+}
+
+test "a view fails for a shape that doesn't match the cells" {
+  (width, height) = each((3, 2), (-4, -2), (Int.max_value(), 8))
+  expect view(eight, width, height, grays, 2, 1, :mean) fails BadShape { cells: 8, .. }
+}
+
+test "a view fails for a grid with no cells" {
+  (width, height) = each((0, 0), (5, 0), (0, 5), (0, Int.max_value()))
+  expect view(List<F64>(), width, height, grays, 2, 1, :mean) fails BadWindow { .. }
+}
+
+test "a failure says what's wrong" {
+  expect "{BadSize { width: 8193, height: 1 }}"
+    == "a view's width and height must be from 1 to 8192, and got 8193 by 1"
+
+  window = Window { left: 2, top: 0, width: 3, height: 1 }
+  outside = BadWindow { window, grid_width: 4, grid_height: 2 }
+  expect "{outside}" == "a window of 3 by 1 at column 2 and row 0 isn't inside a grid of 4 by 2"
+  expect "{BadWindow { ..outside, grid_width: 0 }}" == "a grid of 0 by 2 has no cells to view"
+  expect "{BadWindow { ..outside, window: Window { ..window, width: 0 } }}"
+    == "a window of 0 by 1 has no cells to view"
+}
