@@ -30,6 +30,12 @@ fn check<N: Number>(cells: [N], kind: Kind, palette: Palette) {
   }
 
   if counts != map.counts { panic("the counts are {map.counts}, and should be {counts}") }
+
+  panel = heatmap.view(cells, width, height, palette, width, height, :mean)
+  if panel.picture != map.picture or panel.counts != counts {
+    panic("a view at the grid's own size differs")
+  }
+
   Console.print("{kind.name} from {scale.low} to {scale.high}: {counts}")
 }
 

@@ -1,12 +1,15 @@
 // Views, as a caller sees them.
 
 import colors
-import heatmap { BadShape, BadSize, BadWindow, Counts, Scale, Summary, View, Window, view }
+import heatmap { BadShape, BadSize, BadWindow, Counts, Legend, Scale, Summary, View, Window, view }
+import random
+import /src/plain_view
 import /src/samples
 
 const nan = F64.nan()
 const infinity = F64.infinity()
 const grays = samples.palette_of("black white")
+const sunset = samples.palette_of(samples.sunset)
 const eight = [1, 2, 3, 4, 5, 6, 7, 8]
 const patchy = [nan, nan, nan, 4.0, -5.0, 6.0, 2.0, 99.0]
 
@@ -159,4 +162,69 @@ test "a failure says what's wrong" {
   expect "{BadWindow { ..outside, grid_width: 0 }}" == "a grid of 0 by 2 has no cells to view"
   expect "{BadWindow { ..outside, window: Window { ..window, width: 0 } }}"
     == "a window of 0 by 1 has no cells to view"
+}
+
+fn is_same(a: Legend, b: Legend) -> Bool { a.scale.kind == b.scale.kind and a.ticks == b.ticks }
+
+test "any view shows what the plain model does" (seed: u32) {
+  var rng = random.new(seed)
+  (width, height) = (1 + rng.below(30), 1 + rng.below(12))
+  cells = samples.any_cells(width * height, edit rng)
+  (left, top) = (rng.below(width), rng.below(height))
+  window = Window {
+    left,
+    top,
+    width: 1 + rng.below(width - left),
+    height: 1 + rng.below(height - top),
+  }
+
+  (across, down) = (1 + rng.below(2 * window.width), 1 + rng.below(2 * window.height))
+  summary = Summary.all[rng.below(3)]
+  given = if rng.chance(0.5) { samples.any_scale(edit rng) } else { none }
+  panel = view(cells, width, height, sunset, across, down, summary, given, window)
+
+  expect (panel.picture.width, panel.picture.height) == (across, down)
+  expect is_same(panel.legend, heatmap.colorize(cells, width, height, sunset, given).legend)
+  inside = plain_view.cells_in(cells, width, (left, window.width), (top, window.height))
+  expect panel.counts == plain_view.counts_of(inside, panel.legend.scale)
+
+  for y in 0..down {
+    for x in 0..across {
+      columns = plain_view.covered(x, across, left, window.width)
+      rows = plain_view.covered(y, down, top, window.height)
+      tip = panel.tooltip(x, y) else panic("it's inside")
+      expect tip.cells == Window { left: columns.0, top: rows.0, width: columns.1, height: rows.1 }
+      under = plain_view.cells_in(cells, width, columns, rows)
+      expect plain_view.is_summary(tip.value, summary, under)
+      expect panel.picture.pixel(x, y) == panel.legend.color_of(tip.value)
+    }
+  }
+}
+
+test "a lone spike shows at any size, wherever it is" {
+  var cells = List.filled(7 * 5, 1.0)
+  (summary, spike, mark) =
+    each((Summary.highest, 9.0, grays.above), (Summary.lowest, -9.0, grays.below))
+  cells[each(0..cells.size)] = spike
+  (across, down) = (each(1, 3, 6, 9), each(2, 4, 7))
+  panel = view(cells, 7, 5, grays, across, down, summary, Scale.covering(:straight, 0.0, 2.0))
+  expect any i in 0..across * down { panel.picture.pixel(i % across, i / across) == mark }
+}
+
+test "a whole grid at its own size is what colorize makes of it" (seed: u32) {
+  var rng = random.new(seed)
+  (width, height) = (1 + rng.below([40, 700][rng.below(2)]), 1 + rng.below(9))
+  cells = if rng.chance(0.5) {
+    samples.any_cells(width * height, edit rng)
+  } else {
+    samples.sparse_cells(width * height, edit rng)
+  }
+
+  given = if rng.chance(0.3) { samples.any_scale(edit rng) } else { none }
+  map = heatmap.colorize(cells, width, height, sunset, given)
+  for summary in Summary.all {
+    panel = view(cells, width, height, sunset, width, height, summary, given)
+    expect panel.picture == map.picture and panel.counts == map.counts
+    expect is_same(panel.legend, map.legend)
+  }
 }
