@@ -11,6 +11,7 @@ const shapes = [
   (4096, 400, 300),
   (4096, 1920, 1080),
   (4096, 400, 1),
+  (4096, 400, 4096),
   (4096, 1, 1),
   (65536, 400, 300),
   (size, 400, 300),

@@ -7,6 +7,13 @@ pub data Span { start: Size, end: Size } where start < end
 
 pub fn Span.size(self) -> Size { @end - @start }
 
+pub fn Span.halves(self) -> (Span, Span) {
+  require @size() >= 2
+
+  middle = @start + @size() / 2
+  (Span { start: @start, end: middle }, Span { start: middle, end: @end })
+}
+
 // A window's columns, and the number of pixels that they're fitted to.
 pub data Axis { span: Span, pixels: Int } where 1 <= pixels <= max_pixels
 

@@ -10,3 +10,9 @@ pub fn Grid.has(self, columns: Span, rows: Span) -> Bool {
 }
 
 pub inline fn Grid.at(self, column: Size, row: Size) -> F64 { F64(@cells[row * @width + column]) }
+
+// Returns `size` cells of a row, from this column on.
+pub inline fn Grid.run(self, column: Size, row: Size, size: Size) -> [N] {
+  start = row * @width + column
+  @cells[start..start + size]
+}

@@ -38,3 +38,39 @@ test "each value is the summary of its pixel's cells, and each cell is counted o
   (across, down) = (any_axis(width, edit rng), any_axis(height, edit rng))
   expect_plain_answer(Grid { cells, width, height }, across, down, Summary.all[rng.below(3)], scale)
 }
+
+test "every way of cutting a grid into tiles gives the plain answer" {
+  set_time_limit(120s)
+
+  // These have several runs, a run that's too high, a pixel that's too wide, a row that's too long,
+  // a row of wide pixels, and too few columns for a vector.
+  (width, height, across, down) = each(
+    (2100, 3, 700, 2),
+    (530, 33, 9, 1),
+    (2051, 3, 2, 1),
+    (16_401, 1, 1, 1),
+    (1300, 2, 13, 2),
+    (3, 5500, 2, 1),
+  )
+
+  var rng = random.new(width)
+  cells =
+    List.filled_by(width * height, _ => if rng.chance(0.1) { F64.nan() } else { rng.normal() })
+  expect_plain_answer(
+    Grid { cells, width, height },
+    Axis { span: Span { start: 0, end: width }, pixels: across },
+    Axis { span: Span { start: 0, end: height }, pixels: down },
+    each(Summary.all),
+    Scale.covering(:straight, -1.0, 2.0),
+  )
+}
+
+test "a line of any length gives the plain answer, across or down" (seed: u32) {
+  var rng = random.new(seed)
+  size = 1 + rng.below(300)
+  (width, height) = if rng.chance(0.5) { (size, 1) } else { (1, size) }
+  scale = samples.any_scale(edit rng)
+  cells = samples.cells_for(scale, size, edit rng)
+  (across, down) = (any_axis(width, edit rng), any_axis(height, edit rng))
+  expect_plain_answer(Grid { cells, width, height }, across, down, Summary.all[rng.below(3)], scale)
+}

@@ -22,6 +22,15 @@ pub inline fn Tally.with_cell(self, value: F64) -> Tally {
   }
 }
 
+pub inline fn Tally.plus(self, other: Tally) -> Tally {
+  Tally {
+    lowest: if other.lowest < @lowest { other.lowest } else { @lowest },
+    highest: if other.highest > @highest { other.highest } else { @highest },
+    sum: @sum + other.sum,
+    count: @count + other.count,
+  }
+}
+
 // Returns the summary of the tallied cells, or NaN if they're all missing. It only reads them again
 // if their sum overflowed.
 pub inline fn Tally.value<N: Number>(
