@@ -17,15 +17,32 @@ pub fn Span.halves(self) -> (Span, Span) {
 // A window's columns, and the number of pixels that they're fitted to.
 pub data Axis { span: Span, pixels: Int } where 1 <= pixels <= max_pixels
 
+// Where a pixel's columns start.
+pub spec fn Axis.start_of(self, pixel: Int) -> Int {
+  opaque
+
+  @span.start + (pixel * (@span.end - @span.start)).floor_div(@pixels)
+}
+
+// A pixel's columns end where the next one's start, unless that would leave it none.
+pub spec fn Axis.end_of(self, pixel: Int) -> Int {
+  if @start_of(pixel + 1) == @start_of(pixel) { @start_of(pixel) + 1 } else { @start_of(pixel + 1) }
+}
+
 // Returns the first column that a pixel covers. One pixel past the last, that's the span's end.
 pub fn Axis.edge(self, pixel: Size) -> Size {
   require pixel <= @pixels
+
+  claim result == @start_of(pixel)
 
   @span.start + pixel * @span.size() / @pixels
 }
 
 pub fn Axis.covered_by(self, pixel: Size) -> Span {
   require pixel < @pixels
+
+  claim result.start == @start_of(pixel) and result.end == @end_of(pixel)
+  claim @span.start <= result.start and result.end <= @span.end
 
   start = @edge(pixel)
   Span { start, end: max(@edge(pixel + 1), start + 1) }
@@ -41,5 +58,31 @@ pub fn Axis.without_repeats(self) -> Axis {
 pub fn Axis.source_of(self, pixel: Size) -> Size {
   require pixel < @pixels
 
+  claim result < @without_repeats().pixels
+  claim @without_repeats().start_of(result) == @start_of(pixel)
+  claim @without_repeats().start_of(result + 1) == @end_of(pixel)
+
   if @pixels <= @span.size() { pixel } else { @edge(pixel) - @span.start }
+}
+
+pub proof fn edges_span_the_axis(axis: Axis) {
+  claim axis.start_of(0) == axis.span.start and axis.start_of(axis.pixels) == axis.span.end
+  claim every pixel in 0..axis.pixels {
+    axis.span.start <= axis.start_of(pixel) <= axis.start_of(pixel + 1) <= axis.span.end
+  }
+
+  claim if axis.pixels <= axis.span.size() {
+    every pixel in 0..axis.pixels { axis.start_of(pixel) < axis.start_of(pixel + 1) }
+  }
+}
+
+// Returns a pixel that covers a column, which shows that no column is left out.
+pub spec fn Axis.pixel_over(self, column: Int) -> Int {
+  opaque
+
+  claim if @span.start <= column < @span.end {
+    0 <= result < @pixels and @start_of(result) <= column < @end_of(result)
+  }
+
+  ((column - @span.start + 1) * @pixels - 1).floor_div(@span.end - @span.start)
 }
