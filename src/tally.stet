@@ -1,7 +1,7 @@
 // Sums up a rectangle of cells as one value.
 
 import ./axis { Span }
-import ./cells { Grid }
+import ./cells { Area, Grid, area_of }
 
 pub type Summary = highest | lowest | mean
 
@@ -11,6 +11,67 @@ pub data Tally {
   highest: F64 = -F64.infinity(),
   sum: F64 = 0.0,
   count: F64 = 0.0,
+}
+
+// Whether a tally has the lowest and the highest of an area's real cells. If there are none, those
+// are still the infinities that they start as.
+pub spec fn is_tally_of<N: Number>(tally: Tally, grid: Grid<N>, area: Area) -> Bool {
+  opaque
+
+  grid.stays_within(area, tally.lowest, tally.highest)
+    and (tally.lowest == F64.infinity() or grid.has_value(area, tally.lowest))
+    and (tally.highest == -F64.infinity() or grid.has_value(area, tally.highest))
+}
+
+pub proof fn tallies_add_up<N: Number>(
+  grid: Grid<N>,
+  whole: Area,
+  first: Area,
+  a: Tally,
+  second: Area,
+  b: Tally,
+) {
+  require whole.splits_into(first, second)
+  require is_tally_of(a, grid, first), is_tally_of(b, grid, second)
+
+  claim is_tally_of(a.plus(b), grid, whole)
+
+  unfold is_tally_of(a, grid, first)
+  unfold is_tally_of(b, grid, second)
+  unfold is_tally_of(a.plus(b), grid, whole)
+}
+
+// Whether a value may be the summary of an area's cells. Of a mean, it only says that some cell is
+// on each side of it, and what an infinite cell makes it.
+pub spec fn is_summary_of<N: Number>(
+  value: F64,
+  summary: Summary,
+  grid: Grid<N>,
+  area: Area,
+) -> Bool {
+  opaque
+
+  infinity = F64.infinity()
+  if value.is_nan() {
+    return every row in area.top..area.bottom {
+      every column in area.left..area.right { grid.cell(column, row).is_nan() }
+    }
+  }
+
+  match summary {
+    :highest => grid.has_value(area, value) and grid.stays_within(area, -infinity, value)
+    :lowest => grid.has_value(area, value) and grid.stays_within(area, value, infinity)
+    :mean if grid.has_value(area, infinity) => value == infinity
+    :mean if grid.has_value(area, -infinity) => value == -infinity
+    :mean => {
+      (any row in area.top..area.bottom {
+        any column in area.left..area.right { grid.cell(column, row) <= value }
+      })
+        and (any row in area.top..area.bottom {
+          any column in area.left..area.right { grid.cell(column, row) >= value }
+        })
+    }
+  }
 }
 
 pub inline fn Tally.with_cell(self, value: F64) -> Tally {
@@ -40,6 +101,10 @@ pub inline fn Tally.value<N: Number>(
   columns: Span,
   rows: Span,
 ) -> F64 {
+  spec area = area_of(columns.start, columns.end, rows)
+
+  claim if is_tally_of(self, grid, area) { is_summary_of(result, summary, grid, area) }
+
   if @lowest > @highest { return F64.nan() }
   match summary {
     :highest => @highest
@@ -48,6 +113,7 @@ pub inline fn Tally.value<N: Number>(
     :mean if @lowest == -F64.infinity() => @lowest
     :mean => {
       mean = if @sum.is_finite() { @sum / @count } else { huge_mean(grid, columns, rows, @count) }
+      if mean.is_nan() { panic("finite cells have a mean") }
 
       // Rounding may take it just past the cells, and so past the end of a scale that has them all.
       mean.clamp(@lowest, @highest)
