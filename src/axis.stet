@@ -65,14 +65,12 @@ pub fn Axis.source_of(self, pixel: Size) -> Size {
   if @pixels <= @span.size() { pixel } else { @edge(pixel) - @span.start }
 }
 
-pub proof fn edges_span_the_axis(axis: Axis) {
-  claim axis.start_of(0) == axis.span.start and axis.start_of(axis.pixels) == axis.span.end
-  claim every pixel in 0..axis.pixels {
-    axis.span.start <= axis.start_of(pixel) <= axis.start_of(pixel + 1) <= axis.span.end
-  }
+pub proof fn edges_rise(axis: Axis) {
+  require axis.pixels <= axis.span.size()
 
-  claim if axis.pixels <= axis.span.size() {
-    every pixel in 0..axis.pixels { axis.start_of(pixel) < axis.start_of(pixel + 1) }
+  claim axis.start_of(0) == axis.span.start and axis.start_of(axis.pixels) == axis.span.end
+  claim every j in 0..=axis.pixels {
+    every i in 0..j { axis.start_of(i) < axis.start_of(j) }
   }
 }
 

@@ -63,3 +63,9 @@ pub spec fn Grid.stays_within(self, area: Area, low: F64, high: F64) -> Bool {
     }
   }
 }
+
+pub spec fn Grid.count(self, area: Area, test: fn(F64) -> Bool) -> Int {
+  range_list(area.top, area.bottom).sum(row => {
+    range_list(area.left, area.right).count(column => test(@cell(column, row)))
+  })
+}

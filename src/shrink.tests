@@ -43,7 +43,7 @@ test "every way of cutting a grid into tiles gives the plain answer" {
   set_time_limit(120s)
 
   // These have several runs, a run that's too high, a pixel that's too wide, a row that's too long,
-  // a row of wide pixels, and too few columns for a vector.
+  // a row of wide pixels, too few columns for a vector, and enough rows for two bands.
   (width, height, across, down) = each(
     (2100, 3, 700, 2),
     (530, 33, 9, 1),
@@ -51,6 +51,7 @@ test "every way of cutting a grid into tiles gives the plain answer" {
     (16_401, 1, 1, 1),
     (1300, 2, 13, 2),
     (3, 5500, 2, 1),
+    (17, 7800, 2, 1),
   )
 
   var rng = random.new(width)

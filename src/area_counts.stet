@@ -1,0 +1,96 @@
+// What it means to have counted an area's cells, and why the counts of its parts add up.
+
+import ./axis { Span }
+import ./cells { Area, Grid, area_of }
+import ./paint { Counts }
+import ./scale { Scale }
+
+pub spec fn are_counts_of<N: Number>(
+  counts: Counts,
+  grid: Grid<N>,
+  area: Area,
+  scale: Scale,
+) -> Bool {
+  opaque
+
+  counts.below == grid.count(area, value => value < scale.low)
+    and counts.above == grid.count(area, value => value > scale.high)
+    and counts.missing == grid.count(area, value => value.is_nan())
+}
+
+pub spec fn is_sum(total: Counts, a: Counts, b: Counts) -> Bool {
+  total.below == a.below + b.below
+    and total.above == a.above + b.above
+    and total.missing == a.missing + b.missing
+}
+
+pub proof fn nothing_has_no_counts<N: Number>(grid: Grid<N>, area: Area, scale: Scale) {
+  require area.left == area.right or area.top == area.bottom
+
+  claim are_counts_of(Counts {}, grid, area, scale)
+}
+
+pub proof fn counts_add_across<N: Number>(
+  grid: Grid<N>,
+  left: Int,
+  a: Counts,
+  middle: Int,
+  b: Counts,
+  right: Int,
+  rows: Span,
+  scale: Scale,
+) {
+  require left <= middle <= right
+  require are_counts_of(a, grid, area_of(left, middle, rows), scale)
+  require are_counts_of(b, grid, area_of(middle, right, rows), scale)
+
+  claim every total: Counts {
+    if is_sum(total, a, b) {
+      are_counts_of(total, grid, area_of(left, right, rows), scale)
+    }
+  }
+
+  a_count_adds_across(grid, area_of(left, right, rows), middle, value => value < scale.low)
+  a_count_adds_across(grid, area_of(left, right, rows), middle, value => value > scale.high)
+  a_count_adds_across(grid, area_of(left, right, rows), middle, value => value.is_nan())
+}
+
+proof fn a_count_adds_across<N: Number>(
+  grid: Grid<N>,
+  area: Area,
+  middle: Int,
+  test: fn(F64) -> Bool,
+) {
+  require area.left <= middle <= area.right, area.top <= area.bottom
+
+  claim grid.count(area, test)
+    == grid.count(Area { ..area, right: middle }, test)
+      + grid.count(Area { ..area, left: middle }, test)
+
+  prove every bottom in area.top..=area.bottom {
+    grid.count(Area { ..area, bottom }, test)
+      == grid.count(Area { ..area, right: middle, bottom }, test)
+        + grid.count(Area { ..area, left: middle, bottom }, test)
+  }
+}
+
+// The rows run from the area's top to `middle`, and on to `bottom`.
+pub proof fn counts_add_down<N: Number>(
+  grid: Grid<N>,
+  area: Area,
+  a: Counts,
+  middle: Int,
+  b: Counts,
+  bottom: Int,
+  scale: Scale,
+) {
+  require area.top <= middle <= bottom
+  require are_counts_of(a, grid, Area { ..area, bottom: middle }, scale)
+  require are_counts_of(b, grid, Area { ..area, top: middle, bottom }, scale)
+
+  claim every total: Counts {
+    if is_sum(total, a, b) { are_counts_of(total, grid, Area { ..area, bottom }, scale) }
+  }
+
+  prove range_list(area.top, bottom) == range_list(area.top, middle) + range_list(middle, bottom)
+}
