@@ -4,6 +4,7 @@
 
 pub module
 
+import ./src/area_counts { are_counts_of }
 import ./src/cells { Grid }
 import ./src/choice
 import ./src/grid
@@ -13,8 +14,8 @@ import ./src/paint as painting
 import ./src/palette
 import ./src/picture
 import ./src/scale
-import ./src/tally
-import ./src/view as viewing
+import ./src/tally { is_summary_of }
+import ./src/view as viewing { area_in }
 
 pub type Palette = palette.Palette
 pub type BadPalette = palette.BadPalette
@@ -102,11 +103,69 @@ pub fn view<N: Number>(
   scale: Scale? = none,
   window: Window? = none,
 ) -> View fails BadShape | BadSize | BadWindow {
+  spec wanted = window else Window { left: 0, top: 0, width, height }
+
+  claim succeeds
+    == (width >= 0
+      and height >= 0
+      and width * height == cells.size
+      and 1 <= picture_width <= 8192
+      and 1 <= picture_height <= 8192
+      and viewing.is_inside(wanted, width, height))
+  claim if succeeds {
+    result.picture.width == picture_width and result.picture.height == picture_height
+  }
+
+  claim if succeeds { identical(result.legend.palette, palette) }
+  claim if succeeds {
+    identical(result.legend.scale, scale else choice.choose_scale(cells))
+  }
+
+  claim if succeeds {
+    are_counts_of(
+      result.counts,
+      Grid { cells, width, height },
+      area_in(wanted),
+      result.legend.scale,
+    )
+  }
+
+  claim if succeeds {
+    every y in 0..picture_height {
+      every x in 0..picture_width {
+        result.tooltip(x, y) is some(tip)
+          and is_share(
+            tip.cells.left - wanted.left,
+            tip.cells.width,
+            x,
+            wanted.width,
+            picture_width,
+          )
+          and is_share(
+            tip.cells.top - wanted.top,
+            tip.cells.height,
+            y,
+            wanted.height,
+            picture_height,
+          )
+          and is_summary_of(tip.value, summary, Grid { cells, width, height }, area_in(tip.cells))
+          and result.picture.pixel(x, y) == result.legend.color_of(tip.value)
+      }
+    }
+  }
+
   check_shape(cells.size, width, height)
   whole = Grid { cells, width, height }
   shown = window else Window { left: 0, top: 0, width, height }
   (across, down) = viewing.axes_for(whole, shown, picture_width, picture_height)
   viewing.fit(whole, across, down, summary, scale else choice.choose_scale(cells), palette)
+}
+
+// Whether `size` of a window's columns or rows, from `start` on, are the ones that a pixel covers.
+pub spec fn is_share(start: Int, size: Int, pixel: Int, cells: Int, pixels: Int) -> Bool {
+  pixels > 0
+    and start == pixel * cells / pixels
+    and size == max((pixel + 1) * cells / pixels - start, 1)
 }
 
 fn check_shape(cells: Size, width: Int, height: Int) fails BadShape {
