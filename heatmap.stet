@@ -149,6 +149,14 @@ pub fn view<N: Number>(
             picture_height,
           )
           and is_summary_of(tip.value, summary, Grid { cells, width, height }, area_in(tip.cells))
+      }
+    }
+  }
+
+  claim if succeeds {
+    every y in 0..picture_height {
+      every x in 0..picture_width {
+        result.tooltip(x, y) is some(tip)
           and result.picture.pixel(x, y) == result.legend.color_of(tip.value)
       }
     }

@@ -1,8 +1,16 @@
 // The package's promises that span several calls, or that are about one kind of number.
 
+part src/proofs/views
+
 import colors { Color }
-import ./heatmap { Counts, Heatmap, Legend, Palette, Scale }
+import ./heatmap {
+  Counts, Heatmap, Legend, Palette, Scale, Summary, Tooltip, View, Window, is_share,
+}
+import ./src/area_counts
+import ./src/cells { Grid }
 import ./src/legend
+import ./src/tally { is_summary_of }
+import ./src/view { area_in, is_inside }
 
 pub proof fn no_real_value_looks_missing(key: Legend, real: F64, missing: F64) {
   require not real.is_nan(), missing.is_nan()
@@ -77,6 +85,66 @@ spec fn color_of_cell(map: Heatmap, i: Int) -> Color? {
   }
 }
 
+// `view`, which never loses an extreme.
+fn view_as_promised<N: Number>(
+  cells: [N],
+  width: Int,
+  height: Int,
+  palette: Palette,
+  size: (Int, Int),
+  summary: Summary,
+  scale: Scale?,
+  window: Window,
+) -> View {
+  claim if succeeds and summary != :mean {
+    every row in window.top..window.top + window.height {
+      every column in window.left..window.left + window.width {
+        cell = F64(cells[row * width + column])
+        cell.is_nan() or any y in 0..size.1 {
+          any x in 0..size.0 {
+            result.tooltip(x, y) is some(tip) and keeps(tip, column, row, cell, summary)
+          }
+        }
+      }
+    }
+  }
+
+  panel = heatmap.view(cells, width, height, palette, size.0, size.1, summary, scale, window)
+  spec grid = Grid { cells, width, height }
+  proof every_cell_is_kept(panel, grid, window, size.0, size.1, summary)
+  panel
+}
+
+// Whether a pixel covers a cell, and its value is at least as extreme.
+spec fn keeps(tip: Tooltip, column: Int, row: Int, cell: F64, summary: Summary) -> Bool {
+  0 <= column - tip.cells.left < tip.cells.width
+    and 0 <= row - tip.cells.top < tip.cells.height
+    and if summary is :highest { tip.value >= cell } else { tip.value <= cell }
+}
+
+// On the same scale, a view of a whole grid at its own size is what `colorize` makes of it.
+fn color_both_ways<N: Number>(
+  cells: [N],
+  width: Int,
+  height: Int,
+  palette: Palette,
+  summary: Summary,
+) -> (Heatmap, View) {
+  claim if succeeds { result.1.counts == result.0.counts }
+  claim if succeeds {
+    every y in 0..height {
+      every x in 0..width { result.1.picture.pixel(x, y) == result.0.picture.pixel(x, y) }
+    }
+  }
+
+  map = heatmap.colorize(cells, width, height, palette)
+  panel = heatmap.view(cells, width, height, palette, width, height, summary, map.legend.scale)
+  spec grid = Grid { cells, width, height }
+  proof area_counts.a_whole_grid_has_its_cells_counts(panel.counts, grid, map.legend.scale)
+  proof own_size_shows_each_cell(panel, map, grid, summary)
+  (map, panel)
+}
+
 // A generic function is proved for the types that the package gives it, so these give it both
 // floats and an integer.
 pub fn choose_f64(cells: [F64]) -> Scale {
@@ -141,4 +209,73 @@ pub fn paint_int(cells: [Int], scale: Scale, palette: Palette, edit rgba: [u8]) 
   claim never allocates
 
   heatmap.paint(cells, scale, palette, edit rgba)
+}
+
+pub fn view_f64(
+  cells: [F64],
+  width: Int,
+  height: Int,
+  palette: Palette,
+  size: (Int, Int),
+  summary: Summary,
+  scale: Scale?,
+  window: Window,
+) -> View {
+  view_as_promised(cells, width, height, palette, size, summary, scale, window)
+}
+
+pub fn view_f32(
+  cells: [F32],
+  width: Int,
+  height: Int,
+  palette: Palette,
+  size: (Int, Int),
+  summary: Summary,
+  scale: Scale?,
+  window: Window,
+) -> View {
+  view_as_promised(cells, width, height, palette, size, summary, scale, window)
+}
+
+pub fn view_int(
+  cells: [Int],
+  width: Int,
+  height: Int,
+  palette: Palette,
+  size: (Int, Int),
+  summary: Summary,
+  scale: Scale?,
+  window: Window,
+) -> View {
+  view_as_promised(cells, width, height, palette, size, summary, scale, window)
+}
+
+pub fn both_ways_f64(
+  cells: [F64],
+  width: Int,
+  height: Int,
+  palette: Palette,
+  summary: Summary,
+) -> (Heatmap, View) {
+  color_both_ways(cells, width, height, palette, summary)
+}
+
+pub fn both_ways_f32(
+  cells: [F32],
+  width: Int,
+  height: Int,
+  palette: Palette,
+  summary: Summary,
+) -> (Heatmap, View) {
+  color_both_ways(cells, width, height, palette, summary)
+}
+
+pub fn both_ways_int(
+  cells: [Int],
+  width: Int,
+  height: Int,
+  palette: Palette,
+  summary: Summary,
+) -> (Heatmap, View) {
+  color_both_ways(cells, width, height, palette, summary)
 }

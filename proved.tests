@@ -34,3 +34,24 @@ test "painting gives each kind of number the picture and the counts that coloriz
 
   expect rgba == map.picture.rgba and counts == Counts { below: 10, above: 9 }
 }
+
+test "each kind of number has a view that keeps its spike, and one at its own size" {
+  cells = List.filled_by(100, i => if i == 57 { 90 } else { i % 7 })
+  (doubles, singles) = (cells.map(cell => F64(cell)), cells.map(cell => F32(cell)))
+  window = Window { left: 1, top: 1, width: 9, height: 9 }
+  panels = [
+    view_f64(doubles, 10, 10, grays, (2, 2), :highest, none, window),
+    view_f32(singles, 10, 10, grays, (2, 2), :highest, none, window),
+    view_int(cells, 10, 10, grays, (2, 2), :highest, none, window),
+  ]
+
+  expect panels.all(panel => panel.tooltip(1, 1)?.value == 90.0)
+
+  pairs = [
+    both_ways_f64(doubles, 10, 10, grays, :mean),
+    both_ways_f32(singles, 10, 10, grays, :mean),
+    both_ways_int(cells, 10, 10, grays, :mean),
+  ]
+
+  expect pairs.all(((map, panel)) => map.picture == panel.picture and map.counts == panel.counts)
+}

@@ -2,7 +2,7 @@
 
 import ./axis { Span }
 import ./cells { Area, Grid, area_of }
-import ./paint { Counts }
+import ./paint { Counts, is_counted }
 import ./scale { Scale }
 
 pub spec fn are_counts_of<N: Number>(
@@ -93,4 +93,41 @@ pub proof fn counts_add_down<N: Number>(
   }
 
   prove range_list(area.top, bottom) == range_list(area.top, middle) + range_list(middle, bottom)
+}
+
+pub proof fn a_whole_grid_has_its_cells_counts<N: Number>(
+  counts: Counts,
+  grid: Grid<N>,
+  scale: Scale,
+) {
+  require are_counts_of(
+    counts,
+    grid,
+    Area { left: 0, right: grid.width, top: 0, bottom: grid.height },
+    scale,
+  )
+
+  claim is_counted(counts, grid.cells, scale.low, scale.high)
+
+  first_rows_count_alike(grid, grid.height, value => value < scale.low)
+  first_rows_count_alike(grid, grid.height, value => value > scale.high)
+  first_rows_count_alike(grid, grid.height, value => value.is_nan())
+}
+
+proof fn first_rows_count_alike<N: Number>(grid: Grid<N>, rows: Int, test: fn(F64) -> Bool) {
+  require 0 <= rows <= grid.height
+  decreases rows
+
+  claim grid.count(Area { left: 0, right: grid.width, top: 0, bottom: rows }, test)
+    == grid.cells[..rows * grid.width].count(cell => test(F64(cell)))
+
+  if rows > 0 {
+    start = (rows - 1) * grid.width
+    first_rows_count_alike(grid, rows - 1, test)
+    prove every n in 0..=grid.width {
+      grid.cells[..start + n].count(cell => test(F64(cell)))
+        == grid.cells[..start].count(cell => test(F64(cell)))
+          + range_list(0, n).count(column => test(grid.cell(column, rows - 1)))
+    }
+  }
 }

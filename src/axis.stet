@@ -2,6 +2,9 @@
 
 pub const max_pixels = 8192
 
+// No list is longer than this, so a column times a pixel can't overflow.
+const max_cells = 1 << 48
+
 // A run of columns or of rows, up to but not including `end`.
 pub data Span { start: Size, end: Size } where start < end
 
@@ -15,7 +18,7 @@ pub fn Span.halves(self) -> (Span, Span) {
 }
 
 // A window's columns, and the number of pixels that they're fitted to.
-pub data Axis { span: Span, pixels: Int } where 1 <= pixels <= max_pixels
+pub data Axis { span: Span, pixels: Int } where 1 <= pixels <= max_pixels and span.end <= max_cells
 
 // Where a pixel's columns start.
 pub spec fn Axis.start_of(self, pixel: Int) -> Int {
@@ -72,15 +75,4 @@ pub proof fn edges_rise(axis: Axis) {
   claim every j in 0..=axis.pixels {
     every i in 0..j { axis.start_of(i) < axis.start_of(j) }
   }
-}
-
-// Returns a pixel that covers a column, which shows that no column is left out.
-pub spec fn Axis.pixel_over(self, column: Int) -> Int {
-  opaque
-
-  claim if @span.start <= column < @span.end {
-    0 <= result < @pixels and @start_of(result) <= column < @end_of(result)
-  }
-
-  ((column - @span.start + 1) * @pixels - 1).floor_div(@span.end - @span.start)
 }

@@ -113,6 +113,12 @@ pub fn fit<N: Number>(
       result.tooltip(x, y) is some(tip)
         and area_in(tip.cells) == area_under(across, x, down, y)
         and is_summary_of(tip.value, summary, grid, area_in(tip.cells))
+    }
+  }
+
+  claim every y in 0..down.pixels {
+    every x in 0..across.pixels {
+      result.tooltip(x, y) is some(tip)
         and result.picture.pixel(x, y) == result.legend.color_of(tip.value)
     }
   }
@@ -187,6 +193,7 @@ fn with_repeats(take shrunk: List<u8>, across: Axis, down: Axis) -> List<u8> {
 
 // Returns a pixel's value and the cells that it covers, or none for a point outside the picture.
 pub fn View.tooltip(self, x: Int, y: Int) -> Tooltip? {
+  claim never panics
   claim (result is not none) == (0 <= x < @across.pixels and 0 <= y < @down.pixels)
   claim if result is some(tip) {
     area_in(tip.cells) == area_under(@across, x, @down, y)
