@@ -55,7 +55,7 @@ pub proof fn counts_add_across<N: Number>(
   a_count_adds_across(grid, area_of(left, right, rows), middle, value => value.is_nan())
 }
 
-proof fn a_count_adds_across<N: Number>(
+pub proof fn a_count_adds_across<N: Number>(
   grid: Grid<N>,
   area: Area,
   middle: Int,

@@ -6,10 +6,11 @@ part proofs/shrink
 
 import parallel
 import ./area_counts {
-  are_counts_of, counts_add_across, counts_add_down, is_sum, nothing_has_no_counts,
+  a_count_adds_across, are_counts_of, counts_add_across, counts_add_down, is_sum,
+  nothing_has_no_counts,
 }
 import ./axis { Axis, Span }
-import ./blocks { block_size, part_of }
+import ./blocks { block_size }
 import ./cells { Area, Grid, area_of }
 import ./paint { Counts }
 import ./scale { Scale }
@@ -63,46 +64,25 @@ pub fn shrink<N: Number>(
   var values = List.filled(across.pixels * down.pixels, 0.0)
   var by_row = List.filled(down.pixels, Counts {})
   parallel.each_index(down.pixels, y => {
-    invariant every j in 0..y {
-      are_summaries(
-        part_of(values, j, across.pixels),
-        summary,
-        grid,
-        edges,
-        down.start_of(j),
-        down.start_of(j + 1),
-      )
+    invariant every i in 0..y * across.pixels {
+      is_value_at(i, values[i], summary, grid, across, down)
     }
 
     invariant every j in 0..y {
-      are_counts_of(
-        by_row[j],
-        grid,
-        Area { ..whole, top: down.start_of(j), bottom: down.start_of(j + 1) },
-        scale,
-      )
+      are_counts_of(by_row[j], grid, row_of(whole, down, j), scale)
     }
 
     edit row_values = values.chunk(y, across.pixels)
     by_row[y] = shrink_row(grid, edges, down.covered_by(y), summary, scale, edit row_values)
+    proof a_row_has_its_values(row_values, y, summary, grid, edges, across, down)
   })
 
-  prove every y in 0..down.pixels {
-    every x in 0..across.pixels {
-      identical(values[y * across.pixels + x], part_of(values, y, across.pixels)[x])
-    }
+  proof {
+    values_are_in_order(values, summary, grid, across, down)
+    first_rows_add_up(by_row, down.pixels, grid, whole, down, scale)
   }
 
-  proof nothing_has_no_counts(grid, Area { ..whole, bottom: whole.top }, scale)
-  var counts = Counts {}
-  for y, part in by_row {
-    invariant are_counts_of(counts, grid, Area { ..whole, bottom: down.start_of(y) }, scale)
-
-    proof counts_add_down(grid, whole, counts, down.start_of(y), part, down.start_of(y + 1), scale)
-    counts = counts.plus(part)
-  }
-
-  (values, counts)
+  (values, total(by_row))
 }
 
 // Sums up a row of pixels, in runs that are about as wide as a tile.
@@ -142,23 +122,8 @@ fn shrink_row<N: Number>(
     by_run[i] = shrink_run(grid, run_edges, rows, summary, scale, edit run)
   })
 
-  proof nothing_has_no_counts(grid, area_of(edges[0], edges[0], rows), scale)
-  var counts = Counts {}
-  for i, part in by_run {
-    invariant are_counts_of(
-      counts,
-      grid,
-      area_of(edges[0], run_edge(edges, i, run_size), rows),
-      scale,
-    )
-
-    spec left = run_edge(edges, i, run_size)
-    spec right = run_edge(edges, i + 1, run_size)
-    proof counts_add_across(grid, edges[0], counts, left, part, right, rows, scale)
-    counts = counts.plus(part)
-  }
-
-  counts
+  proof first_runs_add_up(by_run, by_run.size, run_size, grid, edges, rows, scale)
+  total(by_run)
 }
 
 fn shrink_run<N: Number>(
@@ -256,4 +221,12 @@ fn joined(first: Tallied, second: Tallied) -> Tallied {
     pixels: List.filled_by(first.pixels.size, x => first.pixels[x].plus(second.pixels[x])),
     counts: first.counts.plus(second.counts),
   }
+}
+
+fn total(parts: [Counts]) -> Counts {
+  claim is_total(result, parts)
+
+  var counts = Counts {}
+  for part in parts { counts = counts.plus(part) }
+  counts
 }
