@@ -36,9 +36,8 @@ pub proof fn tallies_add_up<N: Number>(
 
   claim is_tally_of(a.plus(b), grid, whole)
 
+  // Each cell is in one of the parts, and each extreme comes from one of them.
   unfold is_tally_of(a, grid, first)
-  unfold is_tally_of(b, grid, second)
-  unfold is_tally_of(a.plus(b), grid, whole)
 }
 
 // Whether a value may be the summary of an area's cells. Of a mean, it only says that some cell is

@@ -52,11 +52,6 @@ proof fn a_row_has_its_values<N: Number>(
 
   claim every at in start..start + row.size {
     is_value_at(at, row[at - start], summary, grid, across, down)
-  } by {
-    x = at - start
-    prove at / across.pixels == y and at % across.pixels == x
-    prove edges[x] < edges[x + 1]
-    unfold is_value_at(at, row[x], summary, grid, across, down)
   }
 }
 
@@ -74,10 +69,6 @@ proof fn values_are_in_order<N: Number>(
     every x in 0..across.pixels {
       is_summary_of(values[y * across.pixels + x], summary, grid, area_under(across, x, down, y))
     }
-  } by {
-    at = y * across.pixels + x
-    prove at / across.pixels == y and at % across.pixels == x
-    unfold is_value_at(at, values[at], summary, grid, across, down)
   }
 }
 
@@ -153,7 +144,6 @@ proof fn first_runs_add_up<N: Number>(
   if count > 0 {
     middle = run_edge(edges, count - 1, run_size)
     first_runs_add_up(by_run, count - 1, run_size, grid, edges, rows, scale)
-    unfold are_counts_of(by_run[count - 1], grid, Area { ..area, left: middle }, scale)
     a_count_adds_across(grid, area, middle, value => value < scale.low)
     a_count_adds_across(grid, area, middle, value => value > scale.high)
     a_count_adds_across(grid, area, middle, value => value.is_nan())
@@ -229,12 +219,4 @@ proof fn halves_adjoin<N: Number>(
   }
 
   counts_add_across(grid, left.start, first.counts, left.end, second.counts, right.end, rows, scale)
-  tallies_add_up(
-    grid,
-    area,
-    Area { ..area, right: left.end },
-    first.pixels[0],
-    Area { ..area, left: left.end },
-    second.pixels[0],
-  )
 }

@@ -101,11 +101,6 @@ proof fn a_row_counts_alike<N: Number, M: Number>(
   require every i in 0..line.size { identical(F64(line[i]), grid.cell(area.left + i, area.top)) }
 
   claim grid.count(area, test) == line.count(cell => test(F64(cell)))
-
-  prove every n in 0..=line.size {
-    range_list(area.left, area.left + n).count(column => test(grid.cell(column, area.top)))
-      == line[..n].count(cell => test(F64(cell)))
-  }
 }
 
 proof fn a_line_is_a_column<N: Number>(line: [F64], grid: Grid<N>, area: Area, scale: Scale) {
@@ -118,10 +113,6 @@ proof fn a_line_is_a_column<N: Number>(line: [F64], grid: Grid<N>, area: Area, s
 
   claim every counts: Counts {
     if is_counted(counts, line, scale.low, scale.high) { are_counts_of(counts, grid, area, scale) }
-  }
-
-  prove every row in area.top..area.bottom {
-    identical(grid.cell(area.left, row), line[row - area.top])
   }
 
   a_column_counts_alike(line, grid, area, value => value < scale.low)
@@ -139,8 +130,4 @@ proof fn a_column_counts_alike<N: Number>(
   require every i in 0..line.size { identical(line[i], grid.cell(area.left, area.top + i)) }
 
   claim grid.count(area, test) == line.count(cell => test(cell))
-
-  prove every n in 0..=line.size {
-    grid.count(Area { ..area, bottom: area.top + n }, test) == line[..n].count(cell => test(cell))
-  }
 }

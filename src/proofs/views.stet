@@ -94,7 +94,6 @@ proof fn own_size_shows_each_cell<N: Number>(
     if panel.tooltip(x, y) is some(tip) {
       prove tip.cells == Window { left: x, top: y, width: 1, height: 1 }
       unfold is_summary_of(tip.value, summary, grid, area_in(tip.cells))
-      prove tip.value == cell or (tip.value.is_nan() and cell.is_nan())
       if tip.value == cell {
         legend.equal_values_get_identical_colors(map.legend, tip.value, cell)
       }
