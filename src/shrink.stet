@@ -7,7 +7,6 @@ part proofs/shrink
 import parallel
 import ./area_counts {
   a_count_adds_across, are_counts_of, counts_add_across, counts_add_down, is_sum,
-  nothing_has_no_counts,
 }
 import ./axis { Axis, Span }
 import ./blocks { block_size }

@@ -75,3 +75,16 @@ test "a line of any length gives the plain answer, across or down" (seed: u32) {
   (across, down) = (any_axis(width, edit rng), any_axis(height, edit rng))
   expect_plain_answer(Grid { cells, width, height }, across, down, Summary.all[rng.below(3)], scale)
 }
+
+test "a row of several runs may have pixels of any width" (seed: u32) {
+  var rng = random.new(seed)
+  width = max_width + rng.below(2 * max_width)
+  cells = List.filled_by(width * 2, _ => rng.normal())
+  expect_plain_answer(
+    Grid { cells, width, height: 2 },
+    Axis { span: Span { start: 0, end: width }, pixels: 1 + rng.below(1 << rng.between(1, 10)) },
+    Axis { span: Span { start: 0, end: 2 }, pixels: 1 },
+    Summary.all[rng.below(3)],
+    Scale.covering(:straight, -1.0, 2.0),
+  )
+}
