@@ -1,7 +1,9 @@
 # Notes
 
 ## Open questions
-None.
+1. Is it right to refuse a named mark that a cell of another kind could have? Such a color can't be used exactly, beside unchanged shades, without breaking rule 3 or 5. So the palette fails if a named mark is one of its shades, or if missing is named the same as an end. That refuses clear for missing on a palette that starts at clear, and red for above on one that ends at red.
+2. Should below and above be allowed the same named color, such as one alarm red for both? They are, since that breaks none of the rules below. The picture then doesn't say which end a cell fell off, though the counts do.
+3. Should a named mark that only looks like a shade be refused? It isn't, since colors differ if any of their four bytes do. So missing can be #00000000 on a palette that starts at #ff000000, though neither can be seen.
 
 ## Rules that must always hold
 1. Equal values get identical colors, wherever they are in the grid. That includes 0 and -0.
@@ -16,12 +18,14 @@ None.
 10. A view of the whole grid at its own size has `colorize`'s picture, legend and counts, under every summary.
 11. A view's scale is the one that it's given, or else the whole grid's, whatever its size, summary or window.
 12. A pixel is missing only if all its cells are. A mean is never outside its cells' lowest and highest, and finite cells never overflow it.
+13. A mark that the caller names has exactly that color, in all four bytes, in the picture and in its legend alike.
+14. A cell that's on the scale has the same color whether or not any marks are named.
 
 ## Other rules
 - A missing cell is a NaN. A stand-in such as -9999 is an ordinary number.
 - A cell is read as the nearest F64, so the F32 0.3 falls off a scale that ends at 0.3.
 - A chosen two-sided scale has zero in its middle, and both sides reach equally far.
-- Each end has a mark of its own, apart from the palette's colors, so that a cell which fell off can't pass for the end's value.
+- No mark is one of the palette's shades, so that a cell which fell off can't pass for a value on the scale. Each end has a mark of its own, unless the caller names one color for both.
 - An infinity is out of range, and isn't missing. Negative infinity rules out a logarithmic scale.
 - The same grid always gets the same scale. Its sample is spread evenly over its rows and columns.
 - The bulk of a sample is all but its lowest and highest hundredth. An outlier is further from the bulk than the bulk is wide, by ratio on a logarithmic scale. A sample of under 100 values has none, and nor does that of a grid that fades.
@@ -34,9 +38,11 @@ None.
 - On a logarithmic scale that the caller passes in, zero and negative cells fall off the low end.
 - A legend has from 2 to 11 ticks, with one at each end. An end that no F64 can round outward stops at the largest float, or at the smallest positive one.
 - Labels are plain digits, unless one would be over 8 characters and exponents are shorter. A drawn legend leaves out a label that would overlap another, but never an end's.
-- Colors are evenly spaced, and mixed in 256 steps, channel by channel in sRGB. Alpha is mixed like the others, and the marks are opaque.
-- Missing cells get the color nearest to gray that stands out from the palette. Each end's mark is the one nearest to that end's color that stands out.
-- The marks are picked to stand out on a white page and on a black one, and for no other background.
+- Colors are evenly spaced, and mixed in 256 steps, channel by channel in sRGB. Alpha is mixed like the others.
+- A mark that isn't named is picked, and is opaque. Missing cells get the color nearest to gray that stands out, and each end's mark is the one nearest to that end's color that stands out.
+- A picked mark stands out from the shades and from the other marks, named or not. So naming one mark may change those that are picked.
+- Marks are picked to stand out on a white page and on a black one, and for no other background.
+- A palette that's wrong in several ways fails for its number of colors first, and then for missing, below and above, in that order.
 - A grid with no cells makes an empty picture, but a view of it fails.
 - A view that's wrong in several ways fails for its grid's shape first, then for its picture's size, and then for its window.
 - A mean's rounding is slight beside its largest cell, and not beside the mean itself. So where huge cells cancel, as in 1e20, 1 and -1e20, the small ones may be lost.
