@@ -19,6 +19,8 @@ import ./src/view as viewing { area_in }
 
 pub type Palette = palette.Palette
 pub type BadPalette = palette.BadPalette
+pub type Mark = palette.Mark
+pub type BadMark = palette.BadMark
 pub type Scale = scale.Scale
 pub type Kind = scale.Kind
 pub type BadRange = scale.BadRange

@@ -39,12 +39,16 @@ fn colorize_as_promised<N: Number>(
     }
   }
 
-  // Each mark is on the cells that it stands for, and on no others.
+  // Each mark is on the cells that it stands for, and on no others. One that the ends share stands
+  // for both.
   claim if succeeds {
     every i, cell in cells {
+      is_below = F64(cell) < result.legend.scale.low
+      is_above = F64(cell) > result.legend.scale.high
+      is_shared = palette.below == palette.above
       (color_of_cell(result, i) == palette.missing) == F64(cell).is_nan()
-        and (color_of_cell(result, i) == palette.below) == (F64(cell) < result.legend.scale.low)
-        and (color_of_cell(result, i) == palette.above) == (F64(cell) > result.legend.scale.high)
+        and (color_of_cell(result, i) == palette.below) == (is_below or (is_shared and is_above))
+        and (color_of_cell(result, i) == palette.above) == (is_above or (is_shared and is_below))
     }
   }
 

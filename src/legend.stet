@@ -52,8 +52,12 @@ pub fn Legend.new(scale: Scale, palette: Palette) -> Legend {
 pub fn Legend.color_of(self, value: F64) -> Color {
   claim result == color_for(value, Ruler.new(@scale, @palette.ramp.top()), @palette)
   claim (result == @palette.missing) == value.is_nan()
-  claim (result == @palette.below) == (value < @scale.low)
-  claim (result == @palette.above) == (value > @scale.high)
+
+  // An end's mark is only on the other end's cells too if the caller named one color for both.
+  spec is_shared = @palette.below == @palette.above
+
+  claim (result == @palette.below) == (value < @scale.low or (is_shared and value > @scale.high))
+  claim (result == @palette.above) == (value > @scale.high or (is_shared and value < @scale.low))
 
   color_for(value, @ruler, @palette)
 }

@@ -20,6 +20,24 @@ pub BadPalette is Shown {
   }
 }
 
+pub type Mark = missing | below | above
+
+// A named color that other cells would have too. `shared_with` is their mark, or none if they're on
+// the scale.
+pub data BadMark { mark: Mark, color: Color, shared_with: Mark? }
+
+pub BadMark is Shown {
+  fn text(self) -> Text {
+    owner = if @shared_with is some(other) {
+      "the mark for {other.name}"
+    } else {
+      "one of the palette's shades"
+    }
+
+    "the mark for {@mark.name} can't be {@color}, since that's also {owner}"
+  }
+}
+
 // A cell's code is its level in the ramp, or else one of the three below. A clamp turns NaN into
 // its lowest value, so `missing_code` has to be the lowest.
 pub type Code = i32 where missing_code <= it <= ramp.max_level
@@ -41,7 +59,7 @@ pub type Palette {
   // color fills the rest, since vector code is quicker to clamp to a constant.
   internal readonly pixels: List<u32>,
 } where pixels.size == code_count
-  claim @missing != @below and @missing != @above and @below != @above
+  claim @missing != @below and @missing != @above
   claim every level in 0..=@ramp.top() {
     @ramp.shade(level) != @missing and @ramp.shade(level) != @below and @ramp.shade(level) != @above
   }
@@ -61,15 +79,57 @@ pub spec fn pixel_of(color: Color) -> u32 { color.rgba.swap_bytes() }
 // can.
 pub fn Palette.new(stops: [Color]) -> Palette fails BadPalette {
   claim succeeds == (1 <= stops.size <= 16)
-  claim if succeeds { result.ramp.colors == stops }
+  claim if succeeds { result.ramp.colors == stops and result.below != result.above }
 
   shades = Ramp.of(stops) else fail BadPalette { size: stops.size }
+  palette_from(shades, none, none, none)
+}
+
+// Like `new`, but a mark that's named has exactly that color, which may be translucent or clear. It
+// can't be one of the palette's shades, and missing can't share a color with an end.
+pub fn Palette.with_marks(
+  stops: [Color],
+  missing: Color? = none,
+  below: Color? = none,
+  above: Color? = none,
+) -> Palette fails BadPalette | BadMark {
+  shades = Ramp.of(stops) else fail BadPalette { size: stops.size }
+  check_mark(:missing, missing, shades, none)
+  check_mark(:below, below, shades, missing)
+  check_mark(:above, above, shades, missing)
+  palette_from(shades, missing, below, above)
+}
+
+// Refuses a named color that would make a marked cell pass for a shade, or for a missing cell.
+fn check_mark(mark: Mark, named: Color?, shades: Ramp, missing: Color?) fails BadMark {
+  color = named else return
+  for level in 0..=shades.top() {
+    if shades.shade(level) == color { fail BadMark { mark, color, shared_with: none } }
+  }
+
+  if color == missing { fail BadMark { mark, color, shared_with: Mark.missing } }
+}
+
+// Picks each mark that isn't named.
+fn palette_from(
+  shades: Ramp,
+  named_missing: Color?,
+  named_below: Color?,
+  named_above: Color?,
+) -> Palette {
   var taken = List.filled_by(shades.top() + 1, level => shades.shade(level))
   var seen = looks_of(shades)
 
-  missing = pick_mark(colors.rgb(153, 153, 153), edit taken, edit seen)
-  below = pick_mark(stops[0], edit taken, edit seen)
-  above = pick_mark(stops[stops.size - 1], edit taken, edit seen)
+  // The marks that are picked have to keep clear of all the named ones.
+  for mark in [named_missing, named_below, named_above] {
+    color = mark else continue
+    taken.push(color)
+    add_looks(edit seen, color)
+  }
+
+  missing = named_missing else pick_mark(colors.rgb(153, 153, 153), edit taken, edit seen)
+  below = named_below else pick_mark(shades.shade(0), edit taken, edit seen)
+  above = named_above else pick_mark(shades.shade(shades.top()), edit taken, edit seen)
   pixels = List.filled_by(code_count, i => {
     color = match i + missing_code {
       palette.missing_code => missing
@@ -84,21 +144,22 @@ pub fn Palette.new(stops: [Color]) -> Palette fails BadPalette {
   Palette { ramp: shades, missing, below, above, pixels }
 }
 
-// Returns the ways that a ramp's shades can look. A translucent one takes on some of the page's
-// color, so it's also judged on a white page and on a black one.
+// Returns the ways that a ramp's shades can look.
 fn looks_of(shades: Ramp) -> List<Look> {
   var looks = List<Look>()
 
   // Neighboring shades look alike, so every eighth one is enough to judge what stands out.
-  for level in 0..=shades.top() by 8 {
-    shade = shades.shade(level)
-    looks.push(look_of(shade))
-    if shade.alpha() < 255 {
-      looks.extend([look_of(over_gray(shade, 255)), look_of(over_gray(shade, 0))])
-    }
-  }
-
+  for level in 0..=shades.top() by 8 { add_looks(edit looks, shades.shade(level)) }
   looks
+}
+
+// A translucent color takes on some of the page's, so it's also judged on a white page and on a
+// black one.
+fn add_looks(edit looks: List<Look>, color: Color) {
+  looks.push(look_of(color))
+  if color.alpha() < 255 {
+    looks.extend([look_of(over_gray(color, 255)), look_of(over_gray(color, 0))])
+  }
 }
 
 // Returns the free color that's most like `wish`, among those that stand out from all that's seen.
@@ -123,7 +184,7 @@ fn pick_mark(wish: Color, edit taken: List<Color>, edit seen: List<Look>) -> Col
     }
   }
 
-  panic("a ramp can't use up the candidates for marks")
+  panic("a ramp and its marks can't use up the candidates for marks")
 }
 
 // Returns what shows where a color is laid over a gray page, from 0 for black to 255 for white.

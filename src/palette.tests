@@ -51,11 +51,7 @@ test "the marks stand out from every shade of an ordinary palette, and from each
 // Sixteen colors at random leave less room. The eye can just tell apart colors that are 0.02 apart.
 test "the marks can be told from every shade of any palette, however translucent" (seed: u32) {
   var rng = random.new(seed)
-  stops = List.filled_by(1 + rng.below(16), _ => {
-    bytes = rng.bytes(4)
-    colors.rgb(bytes[0], bytes[1], bytes[2]).with_alpha([0, bytes[3], 255][rng.below(3)])
-  })
-
+  stops = List.filled_by(1 + rng.below(16), _ => any_color(edit rng))
   expect_clear_marks(Palette.new(stops), 0.06)
 }
 
@@ -86,4 +82,112 @@ type Corner = u8 where it < 216
 
 test "marks are free even when the palette is made of candidates" (picks: [Corner; 16], size: u8) {
   expect_free_marks(Palette.new(picks[..size % 16 + 1].map(pick => candidates[pick])))
+}
+
+const clear = colors.rgb(0, 0, 0).with_alpha(0)
+const red = colors.rgb(255, 0, 0)
+const navy_to_yellow = samples.parse_colors("navy yellow")
+
+fn marks_of(palette: Palette) -> List<Color> { [palette.missing, palette.below, palette.above] }
+
+fn naming(stops: [Color], mark: Mark, color: Color) -> Palette {
+  match mark {
+    :missing => Palette.with_marks(stops, missing: color)
+    :below => Palette.with_marks(stops, below: color)
+    :above => Palette.with_marks(stops, above: color)
+  }
+}
+
+fn any_color(edit rng: random.Rng) -> Color {
+  bytes = rng.bytes(4)
+  colors.rgb(bytes[0], bytes[1], bytes[2]).with_alpha([0, bytes[3], 255][rng.below(3)])
+}
+
+test "named marks are used exactly, and the others are opaque and free" (seed: u32) {
+  var rng = random.new(seed)
+  stops = List.filled_by(1 + rng.below(16), _ => any_color(edit rng))
+  plain = Palette.new(stops)
+  shades = List.filled_by(plain.ramp.top() + 1, level => plain.ramp.shade(level))
+
+  // The choices often clash with a shade, with each other, or with what would have been picked.
+  choices = marks_of(plain) + [any_color(edit rng), clear, shades[rng.below(shades.size)]]
+  named = List.filled_by(3, _ => choices.get(rng.below(choices.size + 3)))
+  is_refused = named.any(mark => mark is some(color) and shades.has(color))
+    or (named[0] is not none and named[1..].has(named[0]))
+
+  if is_refused {
+    expect Palette.with_marks(stops, named[0], named[1], named[2]) fails BadMark { .. }
+    return
+  }
+
+  palette = Palette.with_marks(stops, named[0], named[1], named[2])
+  marks = marks_of(palette)
+  expect palette.ramp.colors == stops
+  for i, mark in marks {
+    if named[i] is some(color) {
+      expect mark == color
+    } else {
+      expect mark.alpha() == 255
+        and marks.count(other => other == mark) == 1
+        and not shades.has(mark)
+    }
+  }
+}
+
+test "with no mark named, a palette is the one that new makes" {
+  stops = samples.parse_colors(each(samples.sunset, "transparent black", "#999"))
+  expect Palette.with_marks(stops) == Palette.new(stops)
+}
+
+test "a picked mark stands out from a named one that has, or nearly has, its usual color" {
+  usual = marks_of(Palette.new(navy_to_yellow))[each(0..3)]
+  color = colors.rgb(usual.red(), usual.green(), usual.blue() - each(0, 1))
+  expect_clear_marks(naming(navy_to_yellow, each(Mark.all), color), 0.14)
+}
+
+test "a picked mark stands out from what a see-through one shows on a white page or a black one" {
+  stops = samples.parse_colors("#222 #ddd")
+  color = each(clear, red.with_alpha(0), colors.rgb(0, 0, 102).with_alpha(128))
+  palette = Palette.with_marks(stops, missing: color)
+  shown = look_of(shown_on(each(0, 255), color))
+  for mark in [palette.below, palette.above] { expect look_of(mark).distance(shown) > 0.14 }
+}
+
+test "a mark can't be a palette's color, or a mix of two" {
+  (mark, color) = (each(Mark.all), samples.parse_colors("navy #808040 yellow")[each(0..3)])
+  expect naming(navy_to_yellow, mark, color) fails BadMark { mark, color, shared_with: none }
+
+  // One byte's difference is enough.
+  near = color.with_alpha(254)
+  expect marks_of(naming(navy_to_yellow, mark, near))[Int(mark)] == near
+}
+
+test "missing can't be clear if a shade is" {
+  expect Palette.with_marks(
+    samples.parse_colors("transparent black"),
+    missing: clear,
+  ) fails BadMark { mark: :missing, color: clear, shared_with: none }
+}
+
+test "the ends can share a color, but not with missing" {
+  palette = Palette.with_marks(navy_to_yellow, below: red, above: red)
+  expect palette.below == red and palette.above == red and palette.missing != red
+  expect Palette.with_marks(navy_to_yellow, missing: red, below: red, above: red) fails BadMark {
+    mark: :below,
+    color: red,
+    shared_with: some(:missing),
+  }
+
+  expect Palette.with_marks(navy_to_yellow, missing: red, above: red) fails BadMark {
+    mark: :above,
+    color: red,
+    shared_with: some(:missing),
+  }
+}
+
+test "a mark that's refused says why" {
+  expect "{BadMark { mark: :above, color: red, shared_with: none }}"
+    == "the mark for above can't be #ff0000, since that's also one of the palette's shades"
+  expect "{BadMark { mark: :below, color: clear, shared_with: Mark.missing }}"
+    == "the mark for below can't be #00000000, since that's also the mark for missing"
 }
