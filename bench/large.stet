@@ -46,12 +46,43 @@ fn plume(spread: F64) -> List<F64> {
   })
 }
 
+// Colors a grid of 4096 by 4096 that's all missing, and so clear, but for its first and last cells.
+fn check_clear_grid() {
+  (navy, yellow) = (colors.rgb(0, 0, 128), colors.rgb(255, 255, 0))
+  clear = colors.rgb(0, 0, 0).with_alpha(0)
+  palette =
+    Palette.with_marks([navy, yellow], clear, colors.rgb(0, 255, 255), colors.rgb(255, 0, 0))
+  var cells = List.filled(4096 * 4096, F64.nan())
+  cells[0] = 0.0
+  cells[cells.size - 1] = 10.0
+
+  map = heatmap.colorize(cells, 4096, 4096, palette)
+  scale = map.legend.scale
+  if (scale.kind, scale.low, scale.high) != (:straight, 0.0, 10.0) { panic("the scale is wrong") }
+  if map.counts != (Counts { missing: 16_777_214 }) { panic("the counts are {map.counts}") }
+  if map.picture.pixel(0, 0) != navy or map.picture.pixel(4095, 4095) != yellow {
+    panic("the two real cells have the wrong colors")
+  }
+
+  if map.picture.rgba[4..cells.size * 4 - 4].any(byte => byte != 0) {
+    panic("a missing cell isn't clear")
+  }
+}
+
 fn main() {
+  check_clear_grid()
+
   var rng = random.new(1)
   palette = Palette.new(List.filled_by(16, _ => {
     bytes = rng.bytes(4)
     colors.rgb(bytes[0], bytes[1], bytes[2]).with_alpha(bytes[3])
   }))
+
+  see_through = Palette.with_marks(
+    [colors.rgb(0, 0, 128), colors.rgb(255, 255, 0)],
+    missing: colors.rgb(1, 2, 3).with_alpha(0),
+    above: colors.rgb(255, 0, 0).with_alpha(128),
+  )
 
   odd = [F64.nan(), F64.infinity(), -F64.infinity(), 0.0, -0.0, 5e-324, 1e308, -1e308]
   noise = List.filled_by(width * height, _ => {
@@ -59,6 +90,7 @@ fn main() {
   })
 
   check(noise, :two_sided, palette)
+  check(noise, :two_sided, see_through)
   check(noise.map(x => F32(x + 9.0)), :straight, palette)
   check(noise.map(x => (x * 1000.0).to_int_clamped(0, 1 << 40)), :straight, palette)
   check(noise.map(x => u16((x * 99.0 - 400.0).to_int_clamped(0, 999))), :straight, palette)
