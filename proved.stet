@@ -22,6 +22,36 @@ pub proof fn ticks_have_their_values_colors(key: Legend) {
   claim every tick in key.ticks { tick.color == key.color_of(tick.value) }
 }
 
+// The legends of one scale, with no marks named and with some. Every picture has its legend's
+// colors.
+pub fn legends_both_ways(
+  scale: Scale,
+  stops: [Color],
+  missing: Color?,
+  below: Color?,
+  above: Color?,
+) -> (Legend, Legend) {
+  // A value on the scale keeps its color.
+  claim if succeeds {
+    every value: F64 {
+      if scale.low <= value <= scale.high { result.1.color_of(value) == result.0.color_of(value) }
+    }
+  }
+
+  // Any other value has exactly the color that was named for it.
+  claim if succeeds {
+    every value: F64 {
+      color = result.1.color_of(value)
+      (missing is none or not value.is_nan() or color == missing)
+        and (below is none or not value < scale.low or color == below)
+        and (above is none or not value > scale.high or color == above)
+    }
+  }
+
+  named = Palette.with_marks(stops, missing, below, above)
+  (Legend.new(scale, Palette.new(stops)), Legend.new(scale, named))
+}
+
 // `colorize`, with what a reader of its picture can rely on.
 fn colorize_as_promised<N: Number>(
   cells: [N],

@@ -1,3 +1,4 @@
+import colors
 import random
 import ./src/samples
 
@@ -54,4 +55,11 @@ test "each kind of number has a view that keeps its spike, and one at its own si
   ]
 
   expect pairs.all(((map, panel)) => map.picture == panel.picture and map.counts == panel.counts)
+}
+
+test "a legend with a named mark has it, and the shades of one without" {
+  (stops, red) = (samples.parse_colors("black white"), colors.rgb(255, 0, 0))
+  (plain, named) = legends_both_ways(Scale.covering(:straight, 0.0, 10.0), stops, none, none, red)
+  expect named.color_of(11.0) == red and plain.color_of(11.0) != red
+  expect named.color_of(7.0) == plain.color_of(7.0)
 }

@@ -93,6 +93,13 @@ pub fn Palette.with_marks(
   below: Color? = none,
   above: Color? = none,
 ) -> Palette fails BadPalette | BadMark {
+  claim succeeds == (Ramp.of(stops) is some(shades) and can_mark(shades, missing, below, above))
+  claim if succeeds { result.ramp.colors == stops }
+  claim if succeeds and missing is some(color) { result.missing == color }
+  claim if succeeds and below is some(color) { result.below == color }
+  claim if succeeds and above is some(color) { result.above == color }
+  claim if succeeds and (below is none or above is none) { result.below != result.above }
+
   shades = Ramp.of(stops) else fail BadPalette { size: stops.size }
   check_mark(:missing, missing, shades, none)
   check_mark(:below, below, shades, missing)
@@ -100,8 +107,20 @@ pub fn Palette.with_marks(
   palette_from(shades, missing, below, above)
 }
 
+// Whether no named color is a shade, and missing's isn't also an end's.
+spec fn can_mark(shades: Ramp, missing: Color?, below: Color?, above: Color?) -> Bool {
+  (missing is none or (missing != below and missing != above)) and every level in 0..=shades.top() {
+    shade = shades.shade(level)
+    shade != missing and shade != below and shade != above
+  }
+}
+
 // Refuses a named color that would make a marked cell pass for a shade, or for a missing cell.
 fn check_mark(mark: Mark, named: Color?, shades: Ramp, missing: Color?) fails BadMark {
+  claim succeeds
+    == (named is none
+      or (named != missing and every level in 0..=shades.top() { shades.shade(level) != named }))
+
   color = named else return
   for level in 0..=shades.top() {
     if shades.shade(level) == color { fail BadMark { mark, color, shared_with: none } }
@@ -117,6 +136,14 @@ fn palette_from(
   named_below: Color?,
   named_above: Color?,
 ) -> Palette {
+  proved require can_mark(shades, named_missing, named_below, named_above)
+
+  claim result.ramp == shades
+  claim if named_missing is some(color) { result.missing == color }
+  claim if named_below is some(color) { result.below == color }
+  claim if named_above is some(color) { result.above == color }
+  claim if named_below is none or named_above is none { result.below != result.above }
+
   var taken = List.filled_by(shades.top() + 1, level => shades.shade(level))
   var seen = looks_of(shades)
 
