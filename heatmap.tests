@@ -68,6 +68,19 @@ test "a grid of many blocks is painted and counted as one" {
   expect rgba == map.picture.rgba
 }
 
+test "one spike doesn't hide a few events in a large grid of zeros" {
+  set_time_limit(120s)
+  var cells = List.filled(1024 * 1024, 0.0)
+  for i in 0..90 { cells[i] = F64(1 + i % 10) }
+  cells[cells.size - 1] = 1e6
+
+  map = colorize(cells, 1024, 1024, sunset)
+  scale = map.legend.scale
+  expect (scale.kind, scale.low, scale.high) == (:straight, 0.0, 10.0)
+  expect map.counts == Counts { above: 1 } and map.picture.pixel(1023, 1023) == sunset.above
+  for x in 0..90 { expect map.picture.pixel(x, 0) != map.legend.color_of(0.0) }
+}
+
 test "some rows of a picture can be painted again" {
   var map = colorize([0.0, 10.0, 5.0, 5.0], 2, 2, grays)
   counts = paint([nan, 11.0], map.legend.scale, grays, edit map.picture.rgba[8..])

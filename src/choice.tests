@@ -78,6 +78,37 @@ fn fallen(cells: [F64]) -> (Text, Int, Int) {
   (chosen(cells), cells.count(cell => cell < scale.low), cells.count(cell => cell > scale.high))
 }
 
+test "a small table's scale leaves out one bad reading at each end, but not two" {
+  var cells = List.filled_by(12 * 7, i => F64(15 + i % 11))
+  cells[0] = 9999.0
+  expect fallen(cells) == ("straight 15 25", 0, 1)
+  cells[1] = -9999.0
+  expect fallen(cells) == ("straight 15 25", 1, 1)
+  cells[1] = 9999.0
+  expect fallen(cells) == ("logarithmic 10 10000", 0, 0)
+}
+
+fn one_to(last: Size) -> List<F64> { List.filled_by(last, i => F64(i + 1)) }
+
+test "it takes 20 values to have an outlier, not counting a background" {
+  expect fallen(one_to(19) + [1000.0]) == ("straight 0 20", 0, 1)
+  expect fallen(one_to(18) + [1000.0]) == ("logarithmic 1 1000", 0, 0)
+
+  zeros = List.filled(50, 0.0)
+  expect fallen(zeros + one_to(19) + [1000.0]) == ("straight 0 20", 0, 1)
+  expect fallen(zeros + one_to(18) + [1000.0]) == ("straight 0 1000", 0, 0)
+}
+
+test "a small sample's highest value falls off only if it's further out than the bulk is wide" {
+  expect fallen(one_to(19) + [36.0]) == ("straight 0 40", 0, 0)
+  expect fallen(one_to(19) + [37.0]) == ("straight 0 20", 0, 1)
+}
+
+test "a small sample that fades keeps its highest and lowest values" {
+  cells = List.filled_by(51, i => F64.from_decimal(1, -i))
+  expect fallen(cells) == ("straight 0 1", 0, 0)
+}
+
 test "a grid fades only if its bulk spans more than fifteen powers of ten" {
   expect chosen(samples.bump(200.0)) == "logarithmic 0.001 100"
   expect fallen([1.0, 2.0, 3.0, 1e15]) == ("logarithmic 1 10000000000000000", 0, 0)
