@@ -109,6 +109,29 @@ test "a small sample that fades keeps its highest and lowest values" {
   expect fallen(cells) == ("straight 0 1", 0, 0)
 }
 
+test "among 20 values or more, a wild one at either end falls off and changes nothing" (seed: u32) {
+  var rng = random.new(seed)
+  wildness = F64(10).pow(15.0 + 100.0 * rng.float())
+  is_by_ratio = rng.chance(0.3)
+  ends = [if is_by_ratio { 1.0 / wildness } else { -wildness }, wildness]
+  wild = rng.sample(ends, rng.between(1, 2))
+
+  // With under 256 values, even a large grid's sample has them all.
+  size = rng.between(20, [21, 99, 255][rng.below(3)]) - wild.size
+  start = F64(rng.between(-size, size)) + 0.5
+  readings = if is_by_ratio { by_ratio(size) } else { List.filled_by(size, i => start + F64(i)) }
+
+  // They're the whole grid, or are scattered among missing cells or over a background.
+  filler = if is_by_ratio or rng.chance(0.5) { nan } else { 0.0 }
+  tame = readings + List.filled([0, 2 * size + 10, 5000][rng.below(3)], filler)
+  var cells = tame + wild
+  rng.shuffle(edit cells)
+
+  scale = choose_scale(cells)
+  expect cells.filter(cell => cell < scale.low or cell > scale.high).sorted() == wild.sorted()
+  expect chosen(cells) == chosen(tame)
+}
+
 test "a grid fades only if its bulk spans more than fifteen powers of ten" {
   expect chosen(samples.bump(200.0)) == "logarithmic 0.001 100"
   expect fallen([1.0, 2.0, 3.0, 1e15]) == ("logarithmic 1 10000000000000000", 0, 0)

@@ -39,7 +39,7 @@ fn bulk_of(taken: Sample) -> Span {
     return Span { low: only, high: only }
   }
 
-  tail = taken.values.size / 100
+  tail = if 20 <= taken.values.size <= 99 { 1 } else { taken.values.size / 100 }
   bulk = Span { low: taken.values[tail], high: taken.values[taken.values.size - 1 - tail] }
   if taken.background is some(background) { bulk.including(background) } else { bulk }
 }
