@@ -28,7 +28,8 @@
 - No mark is one of the palette's shades, so that a cell which fell off can't pass for a value on the scale. Each end has a mark of its own, unless the caller names one color for both.
 - An infinity is out of range, and isn't missing. Negative infinity rules out a logarithmic scale.
 - The same grid always gets the same scale. Its sample is spread evenly over its rows and columns.
-- The bulk of a sample is all but its lowest and highest hundredth. An outlier is further from the bulk than the bulk is wide, by ratio on a logarithmic scale. A sample of under 100 values has none, and nor does that of a grid that fades.
+- The bulk of a sample is all but its lowest and highest hundredth, rounded down. With 20 to 99 values, not counting its background, it's all but the one lowest and the one highest.
+- An outlier is further from the bulk than the bulk is wide, by ratio on a logarithmic scale. A sample of under 20 values has none, and nor does that of a grid that fades.
 - A cell that the sample didn't see may fall off an end without being an outlier.
 - Rare real values, such as the diagonal of a large correlation matrix, may fall off an end, since they're marked and counted.
 - If more than half of a sample's values are the same, that value is its background. The bulk is widened to include it, and the scale is otherwise chosen from the rest, so it's left out when crowding is judged.

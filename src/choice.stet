@@ -92,19 +92,24 @@ fn even_for(bulk: Span, tails: [F64]) -> Scale {
 
 data Span { low: F64, high: F64 }
 
-// Returns the span of the background, and of all the other values but the lowest and highest
-// hundredth. It also returns those two tails.
+// Returns the span of the background, and of all the other values but the lowest and highest few.
+// It also returns those two tails.
 fn bulk_of(taken: Sample) -> (Span, List<F64>) {
   if taken.values.is_empty() {
     only = taken.background else 0.0
     return (Span { low: only, high: only }, [])
   }
 
-  tail = taken.values.size / 100
+  tail = tail_size(taken.values.size)
   (lowest, highest) = (ranks.lowest(taken.values, tail + 1), ranks.highest(taken.values, tail + 1))
   var bulk = Span { low: lowest[tail], high: highest[tail] }
   if taken.background is some(background) { bulk = bulk.including(background) }
   (bulk, lowest[..tail] + highest[..tail])
+}
+
+// How many values the bulk leaves out at each end. Under 20 are too few to call any an outlier.
+fn tail_size(values: Size) -> Size {
+  if values < 20 { 0 } else { max(values / 100, 1) }
 }
 
 // Takes in the sampled values between two fences. Those beyond are outliers, which would squeeze

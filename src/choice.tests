@@ -183,18 +183,26 @@ test "a grid with one value, or none, gets a scale from zero" {
   expect chosen(List<F64>()) == "straight 0 1"
 }
 
-test "a grid of under 100 cells has all its finite values on its scale" (seed: u32) {
+test "none of under 20 finite values falls off, and at most one at each end of under 100" (
+  seed: u32,
+) {
   var rng = random.new(seed)
   cells = samples.any_cells(rng.below(100), edit rng)
   scale = choose_scale(cells)
-  expect cells.all(cell => not cell.is_finite() or scale.low <= cell <= scale.high)
+  finite = cells.filter(cell => cell.is_finite())
+  most = if finite.size < 20 { 0 } else { 1 }
+  expect finite.count(cell => cell < scale.low) <= most
+  expect finite.count(cell => cell > scale.high) <= most
 }
 
-test "at most a fiftieth of a fully sampled grid's finite values fall off" (seed: u32) {
+test "at most a fiftieth of a fully sampled grid's finite values fall off, or two of 20 to 99" (
+  seed: u32,
+) {
   var rng = random.new(seed)
   cells = samples.any_cells(rng.below(2000), edit rng).filter(cell => cell.is_finite())
   scale = choose_scale(cells)
-  expect cells.count(cell => cell < scale.low or cell > scale.high) * 50 <= cells.size
+  most = if 20 <= cells.size <= 99 { 2 } else { cells.size / 50 }
+  expect cells.count(cell => cell < scale.low or cell > scale.high) <= most
 }
 
 fn expect_plain_choice<N: Number>(cells: [N]) {
