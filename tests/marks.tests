@@ -1,4 +1,4 @@
-// Named marks, as a caller sees them.
+// Named and picked marks, as a caller sees them.
 
 import colors { Color }
 import heatmap { BadPalette, Counts, Legend, Palette, Picture, Scale, Summary, colorize }
@@ -9,6 +9,8 @@ const nan = F64.nan()
 const clear = colors.rgb(0, 0, 0).with_alpha(0)
 const cyan = colors.rgb(0, 255, 255)
 const red = colors.rgb(255, 0, 0)
+const white = colors.rgb(255, 255, 255)
+const black = colors.rgb(0, 0, 0)
 const stops = samples.parse_colors("navy yellow")
 const row = [nan, -1.0, 0.0, 5.0, 10.0, 11.0]
 
@@ -114,4 +116,34 @@ test "naming marks changes only the marked cells of any grid, dense or sparse" (
 test "with named marks, a palette of no colors, or of more than 16, is still refused" {
   size = each(0, 17)
   expect Palette.with_marks(List.filled(size, red), clear, cyan, red) fails BadPalette { size }
+}
+
+fn oklab_distance(a: Color, b: Color) -> F64 {
+  (from, to) = (a.to_oklab(), b.to_oklab())
+  (from.0 - to.0).hypot(from.1 - to.1).hypot(from.2 - to.2)
+}
+
+test "picked marks stand out from a white page and a black one, in the picture and its legend" {
+  palette = samples.palette_of(each("#add8e6 #000080", "#008066 #ffff66", "#000033 #ffff00"))
+  marks = [palette.below, palette.above, palette.missing]
+  for mark in marks {
+    expect mark.alpha() == 255
+    expect oklab_distance(mark, white) >= 0.15 and oklab_distance(mark, black) >= 0.15
+  }
+
+  map = colorize([-1.0, 11.0, nan], 3, 1, palette, zero_to_ten())
+  expect pixels_of(map.picture) == marks[..]
+  drawn = heatmap.draw_legend(map.legend)
+  expect [302, 0, 320].map(top => drawn.pixel(10, top + 7)) == marks[..]
+}
+
+test "the page doesn't move marks that are far from white and black" {
+  palette = samples.palette_of("#440154 #3b528b #21918c #5ec962 #fde725")
+  expect samples.parse_colors("#330000 #ff9900 #9999cc")
+    == [palette.below, palette.above, palette.missing]
+}
+
+test "white and black can be named" {
+  palette = Palette.with_marks(samples.parse_colors("#add8e6 #000080"), below: white, above: black)
+  expect palette.below == white and palette.above == black
 }
