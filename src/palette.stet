@@ -80,6 +80,9 @@ pub spec fn pixel_of(color: Color) -> u32 { color.rgba.swap_bytes() }
 pub fn Palette.new(stops: [Color]) -> Palette fails BadPalette {
   claim succeeds == (1 <= stops.size <= 16)
   claim if succeeds { result.ramp.colors == stops and result.below != result.above }
+  claim if succeeds {
+    not is_page(result.missing) and not is_page(result.below) and not is_page(result.above)
+  }
 
   shades = Ramp.of(stops) else fail BadPalette { size: stops.size }
   palette_from(shades, none, none, none)
@@ -99,6 +102,9 @@ pub fn Palette.with_marks(
   claim if succeeds and below is some(color) { result.below == color }
   claim if succeeds and above is some(color) { result.above == color }
   claim if succeeds and (below is none or above is none) { result.below != result.above }
+  claim if succeeds and missing is none { not is_page(result.missing) }
+  claim if succeeds and below is none { not is_page(result.below) }
+  claim if succeeds and above is none { not is_page(result.above) }
 
   shades = Ramp.of(stops) else fail BadPalette { size: stops.size }
   check_mark(:missing, missing, shades, none)
@@ -106,6 +112,9 @@ pub fn Palette.with_marks(
   check_mark(:above, above, shades, missing)
   palette_from(shades, missing, below, above)
 }
+
+// Whether a color is that of a white page or a black one.
+spec fn is_page(color: Color) -> Bool { color.rgba == 0xffffffff or color.rgba == 0x000000ff }
 
 // Whether no named color is a shade, and missing's isn't also an end's.
 spec fn can_mark(shades: Ramp, missing: Color?, below: Color?, above: Color?) -> Bool {

@@ -134,6 +134,31 @@ test "named marks are used exactly, and the others are opaque and free" (seed: u
   }
 }
 
+// Returns how a color looks by itself, on a white page and on a black one.
+fn all_looks(color: Color) -> List<Look> {
+  [color, shown_on(255, color), shown_on(0, color)].map(look_of)
+}
+
+test "a picked mark is 0.15 from white and black, unless no color has more room" (seed: u32) {
+  var rng = random.new(seed)
+  var stops = List.filled_by(1 + rng.below(16), _ => any_color(edit rng))
+  if rng.chance(0.8) { stops = stops.map(stop => stop.with_alpha(255)) }
+  named = List.filled_by(3, _ => if rng.chance(0.2) { any_color(edit rng) } else { none })
+  palette = Palette.with_marks(stops, named[0], named[1], named[2]) catch BadMark(_) { return }
+  pages = samples.parse_colors("white black")
+  marks = marks_of(palette)
+  for i, mark in marks {
+    if named[i] is not none { continue }
+    gap = min(look_of(mark).distance(look_of(pages[0])), look_of(mark).distance(look_of(pages[1])))
+    expect gap > 0.0
+    if gap >= 0.15 { continue }
+
+    shades = List.filled_by(palette.ramp.top() + 1, level => palette.ramp.shade(level))
+    others = (pages + marks[..i] + marks[i + 1..] + shades).flat_map(all_looks)
+    for look in candidates.map(look_of) { expect others.any(other => look.distance(other) <= gap) }
+  }
+}
+
 test "with no mark named, a palette is the one that new makes" {
   stops = samples.parse_colors(each(samples.sunset, "transparent black", "#999"))
   expect Palette.with_marks(stops) == Palette.new(stops)
