@@ -20,6 +20,7 @@
 12. A pixel is missing only if all its cells are. A mean is never outside its cells' lowest and highest, and finite cells never overflow it.
 13. A mark that the caller names has exactly that color, in all four bytes, in the picture and in its legend alike.
 14. A cell that's on the scale has the same color whether or not any marks are named.
+15. A picked mark is never pure white or pure black.
 
 ## Other rules
 - A missing cell is a NaN. A stand-in such as -9999 is an ordinary number.
@@ -42,7 +43,8 @@
 - Colors are evenly spaced, and mixed in 256 steps, channel by channel in sRGB. Alpha is mixed like the others.
 - A mark that isn't named is picked, and is opaque. Missing cells get the color nearest to gray that stands out, and each end's mark is the one nearest to that end's color that stands out.
 - A picked mark stands out from the shades and from the other marks, named or not. So naming one mark may change those that are picked.
-- Marks are picked to stand out on a white page and on a black one, and for no other background.
+- To stand out is to be 0.15 away in Oklab. A picked mark also stands out from white and from black, and from no other background.
+- Marks are picked in the order missing, below, above, from the 216 colors whose channels are multiples of 51. If none of those stands out, a mark gets the one that's furthest from the nearest shade, mark or page.
 - A palette that's wrong in several ways fails for its number of colors first, and then for missing, below and above, in that order.
 - A grid with no cells makes an empty picture, but a view of it fails.
 - A view that's wrong in several ways fails for its grid's shape first, then for its picture's size, and then for its window.

@@ -6,8 +6,13 @@ import ./ramp { Ramp }
 // Colors that are this far apart in Oklab, where black to white is 1, differ at a glance.
 const clear_distance = 0.15
 
+// A picked mark has to be seen on a page of either color.
+const white = colors.rgb(255, 255, 255)
+const black = colors.rgb(0, 0, 0)
+
 // Marks come from the 216 colors whose channels are multiples of 51. The shades between two palette
-// colors lie along a line, which meets at most 6 of those, so a ramp leaves at least 126 free.
+// colors lie along a line, which meets at most 6 of those, so a ramp and the two pages leave at
+// least 124 free.
 const candidates: List<Color> = List.filled_by(216, i => {
   colors.rgb(u8(i / 36 * 51), u8(i / 6 % 6 * 51), u8(i % 6 * 51))
 })
@@ -152,13 +157,16 @@ fn palette_from(
   claim if named_below is some(color) { result.below == color }
   claim if named_above is some(color) { result.above == color }
   claim if named_below is none or named_above is none { result.below != result.above }
+  claim if named_missing is none { not is_page(result.missing) }
+  claim if named_below is none { not is_page(result.below) }
+  claim if named_above is none { not is_page(result.above) }
 
   var taken = List.filled_by(shades.top() + 1, level => shades.shade(level))
   var seen = looks_of(shades)
 
-  // The marks that are picked have to keep clear of all the named ones.
-  for mark in [named_missing, named_below, named_above] {
-    color = mark else continue
+  // The marks that are picked have to keep clear of the pages, and of all the named ones.
+  for reserved in [white, black, named_missing, named_below, named_above] {
+    color = reserved else continue
     taken.push(color)
     add_looks(edit seen, color)
   }

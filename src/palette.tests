@@ -139,24 +139,36 @@ fn all_looks(color: Color) -> List<Look> {
   [color, shown_on(255, color), shown_on(0, color)].map(look_of)
 }
 
+// Expects a picked mark to be 0.15 from white and from black, unless no candidate has more room.
+fn expect_clear_of_pages(palette: Palette, mark: Mark) {
+  (pages, marks) = (samples.parse_colors("white black"), marks_of(palette))
+  picked = look_of(marks[Int(mark)])
+  gap = min(picked.distance(look_of(pages[0])), picked.distance(look_of(pages[1])))
+  expect gap > 0.0
+  if gap >= 0.15 { return }
+
+  shades = List.filled_by(palette.ramp.top() + 1, level => palette.ramp.shade(level))
+  others = (pages + marks[..Int(mark)] + marks[Int(mark) + 1..] + shades).flat_map(all_looks)
+  for look in candidates.map(look_of) { expect others.any(other => look.distance(other) <= gap) }
+}
+
 test "a picked mark is 0.15 from white and black, unless no color has more room" (seed: u32) {
   var rng = random.new(seed)
   var stops = List.filled_by(1 + rng.below(16), _ => any_color(edit rng))
   if rng.chance(0.8) { stops = stops.map(stop => stop.with_alpha(255)) }
   named = List.filled_by(3, _ => if rng.chance(0.2) { any_color(edit rng) } else { none })
   palette = Palette.with_marks(stops, named[0], named[1], named[2]) catch BadMark(_) { return }
-  pages = samples.parse_colors("white black")
-  marks = marks_of(palette)
-  for i, mark in marks {
-    if named[i] is not none { continue }
-    gap = min(look_of(mark).distance(look_of(pages[0])), look_of(mark).distance(look_of(pages[1])))
-    expect gap > 0.0
-    if gap >= 0.15 { continue }
-
-    shades = List.filled_by(palette.ramp.top() + 1, level => palette.ramp.shade(level))
-    others = (pages + marks[..i] + marks[i + 1..] + shades).flat_map(all_looks)
-    for look in candidates.map(look_of) { expect others.any(other => look.distance(other) <= gap) }
+  for mark in Mark.all {
+    if named[Int(mark)] is none { expect_clear_of_pages(palette, mark) }
   }
+}
+
+test "a palette that leaves no color clear of its shades and the pages gets the one that's closest" {
+  palette = samples.palette_of("#f06 #000 #00c #f6f #cf0 #03c #33c #9fc #3c0 #f60 #ffc #330")
+
+  // This is 0.13 from white.
+  expect palette.above == colors.rgb(0xff, 0xcc, 0xff)
+  for mark in Mark.all { expect_clear_of_pages(palette, mark) }
 }
 
 test "with no mark named, a palette is the one that new makes" {

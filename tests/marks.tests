@@ -37,7 +37,7 @@ test "named marks are in a colored grid, and in the caller's own buffer" {
 test "with no mark named, all three are picked" {
   palette = if each(true, false) { Palette.new(stops) } else { Palette.with_marks(stops) }
   expect pixels_of(colorize(row, 6, 1, palette, zero_to_ten()).picture)
-    == samples.parse_colors("#9999cc #3300cc navy #808040 yellow #99ffcc")
+    == samples.parse_colors("#9999cc #3300cc navy #808040 yellow #33ff33")
 }
 
 test "with one mark named, the other two are picked" {
