@@ -152,6 +152,18 @@ test "a view fails for a grid with no cells" {
   expect view(List<F64>(), width, height, grays, 2, 1, :mean) fails BadWindow { .. }
 }
 
+test "a view of an empty grid says that it has no cells, however wide it is" {
+  width = each(72057594037927936, 72057594037927937, Int.max_value())
+  expect heatmap.colorize(List<F64>(), width, 0, grays).picture.rgba.is_empty()
+
+  _ = view(List<F64>(), width, 0, grays, 1, 1, :mean) catch BadWindow(refusal) {
+    expect "{refusal}" == "a grid of {width} by 0 has no cells to view"
+    return
+  }
+
+  panic("the view should fail")
+}
+
 test "a failure says what's wrong" {
   expect "{BadSize { width: 8193, height: 1 }}"
     == "a view's width and height must be from 1 to 8192, and got 8193 by 1"
