@@ -179,6 +179,8 @@ pub spec fn is_share(start: Int, size: Int, pixel: Int, cells: Int, pixels: Int)
 }
 
 fn check_shape(cells: Size, width: Int, height: Int) fails BadShape {
+  claim never panics
+
   if width < 0 or height < 0 or width.checked_mul(height) != cells {
     fail BadShape { width, height, cells }
   }

@@ -68,6 +68,7 @@ pub BadWindow is Shown {
 // Returns the axes that fit a window to a picture of this size, across and then down.
 pub fn axes_for<N: Number>(grid: Grid<N>, window: Window, width: Int, height: Int) -> (Axis, Axis)
     fails BadSize | BadWindow {
+  claim never panics
   claim succeeds
     == (1 <= width <= max_pixels
       and 1 <= height <= max_pixels

@@ -164,6 +164,19 @@ test "a view of an empty grid says that it has no cells, however wide it is" {
   panic("the view should fail")
 }
 
+test "no window on an empty grid of any shape can be viewed" (
+  extent: Int,
+  is_wide: Bool,
+  window: Window?,
+) {
+  (width, height) = if is_wide { (extent, 0) } else { (0, extent) }
+  if extent < 0 {
+    expect view(List<F64>(), width, height, grays, 1, 1, :mean, none, window) fails BadShape { .. }
+  } else {
+    expect view(List<F64>(), width, height, grays, 1, 1, :mean, none, window) fails BadWindow { .. }
+  }
+}
+
 test "a failure says what's wrong" {
   expect "{BadSize { width: 8193, height: 1 }}"
     == "a view's width and height must be from 1 to 8192, and got 8193 by 1"
