@@ -21,6 +21,7 @@
 13. A mark that the caller names has exactly that color, in all four bytes, in the picture and in its legend alike.
 14. A cell that's on the scale has the same color whether or not any marks are named.
 15. A picked mark is never pure white or pure black.
+16. A view that can't be made fails with a message, whatever the grid's shape, and never panics.
 
 ## Other rules
 - A missing cell is a NaN. A stand-in such as -9999 is an ordinary number.

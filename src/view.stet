@@ -81,14 +81,19 @@ pub fn axes_for<N: Number>(grid: Grid<N>, window: Window, width: Int, height: In
 
   if not (1 <= width <= max_pixels and 1 <= height <= max_pixels) { fail BadSize { width, height } }
 
-  refusal = BadWindow { window, grid_width: grid.width, grid_height: grid.height }
-  columns = span_inside(window.left, window.width, grid.width) else fail refusal
-  rows = span_inside(window.top, window.height, grid.height) else fail refusal
+  // A grid with no cells may be wider than any Span, so both ways are checked before one is made.
+  if not fits(window.left, window.width, grid.width)
+      or not fits(window.top, window.height, grid.height) {
+    fail BadWindow { window, grid_width: grid.width, grid_height: grid.height }
+  }
+
+  columns = Span { start: window.left, end: window.left + window.width }
+  rows = Span { start: window.top, end: window.top + window.height }
   (Axis { span: columns, pixels: width }, Axis { span: rows, pixels: height })
 }
 
-fn span_inside(start: Int, size: Int, limit: Int) -> Span? {
-  if start >= 0 and 1 <= size <= limit - start { Span { start, end: start + size } } else { none }
+fn fits(start: Int, size: Int, limit: Int) -> Bool {
+  0 <= start < limit and 1 <= size <= limit - start
 }
 
 pub fn fit<N: Number>(
