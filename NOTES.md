@@ -1,9 +1,7 @@
 # Notes
 
 ## Open questions
-1. Is it right to refuse a named mark that a cell of another kind could have? Such a color can't be used exactly, beside unchanged shades, without breaking rule 3 or 5. So the palette fails if a named mark is one of its shades, or if missing is named the same as an end. That refuses clear for missing on a palette that starts at clear, and red for above on one that ends at red.
-2. Should below and above be allowed the same named color, such as one alarm red for both? They are, since that breaks none of the rules below. The picture then doesn't say which end a cell fell off, though the counts do.
-3. Should a named mark that only looks like a shade be refused? It isn't, since colors differ if any of their four bytes do. So missing can be #00000000 on a palette that starts at #ff000000, though neither can be seen.
+1. When no candidate for a mark stands out, should other colors be tried? They aren't: "a palette leaves no such color" is judged among the 216 candidates. So a rare palette of a dozen or more scattered colors gets a mark 0.13 from white, where some other color would have been 0.15 from everything.
 
 ## Rules that must always hold
 1. Equal values get identical colors, wherever they are in the grid. That includes 0 and -0.
@@ -24,7 +22,6 @@
 16. A view that can't be made fails with a message, whatever the grid's shape, and never panics.
 
 ## Other rules
-- A missing cell is a NaN. A stand-in such as -9999 is an ordinary number.
 - A cell is read as the nearest F64, so the F32 0.3 falls off a scale that ends at 0.3.
 - A chosen two-sided scale has zero in its middle, and both sides reach equally far.
 - No mark is one of the palette's shades, so that a cell which fell off can't pass for a value on the scale. Each end has a mark of its own, unless the caller names one color for both.

@@ -159,6 +159,13 @@ test "a negative value keeps a grid from fading, but -0, an infinity or a missin
   expect choose_scale(cells).high < 1.0
 }
 
+test "rounding noise costs a fading grid its peak, until it's set to zero" {
+  var cells = samples.bump(2.0)
+  cells[0] = -1e-15
+  expect choose_scale(cells).high < 1.0
+  expect fallen(cells.map(cell => max(cell, 0.0))) == ("straight 0 100", 0, 0)
+}
+
 test "a sampled spike sets the top of a fading grid's scale" {
   var cells = samples.bump(18.0)
   cells[0] = 1e6
