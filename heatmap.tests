@@ -134,3 +134,41 @@ test "a grid that fades is painted on the caller's scale, however wide" {
   scale = colorize(samples.bump(18.0), 64, 64, grays, wide).legend.scale
   expect (scale.kind, scale.low, scale.high) == (:logarithmic, 1e-50, 1e10)
 }
+
+// Colors a square grid, and returns its scale and its counts.
+fn outcome_of(cells: [F64], scale: Scale? = none) -> (Text, Counts) {
+  side = cells.size.isqrt()
+  map = colorize(cells, side, side, grays, scale)
+  used = map.legend.scale
+  ("{used.kind.name} {used.low} {used.high}", map.counts)
+}
+
+fn readings_with(stand_in: F64) -> List<F64> {
+  List.filled_by(100, i => if i % 10 == 0 { stand_in } else { F64(15 + i % 11) })
+}
+
+test "a stand-in for missing sets the scale, unless it's replaced or a scale is given" {
+  expect outcome_of(readings_with(-9999.0)) == ("straight -10000 2000", Counts {})
+  expect outcome_of(readings_with(nan)) == ("straight 15 25", Counts { missing: 10 })
+  expect outcome_of(readings_with(-9999.0), Scale.covering(:straight, 15.0, 25.0))
+    == ("straight 15 25", Counts { below: 10 })
+}
+
+fn correlations(side: Size) -> List<F64> {
+  List.filled_by(side * side, i => {
+    (x, y) = (i % side, i / side)
+    if x == y { 1.0 } else { F64((x + y) % 21 - 10) / 100.0 }
+  })
+}
+
+test "a correlation matrix's diagonal falls off only once it's rare" {
+  expect outcome_of(correlations(50)) == ("straight -0.2 1", Counts {})
+  expect outcome_of(correlations(500)) == ("two_sided -0.1 0.1", Counts { above: 500 })
+}
+
+test "a negative cell that the sample doesn't see falls off a grid that fades" {
+  var cells = samples.bump(72.0, side: 128)
+  expect outcome_of(cells) == ("straight 0 100", Counts {})
+  cells[0] = -1.0
+  expect outcome_of(cells) == ("straight 0 100", Counts { below: 1 })
+}

@@ -120,11 +120,10 @@ pub fn sparse_cells(size: Size, edit rng: Rng) -> List<F64> {
   cells
 }
 
-// Returns a grid of 64 by 64 with a peak of 100 at (32, 32). The less its spread, the faster it
-// fades.
-pub fn bump(spread: F64) -> List<F64> {
-  List.filled_by(64 * 64, i => {
-    (x, y) = (i % 64 - 32, i / 64 - 32)
+// Returns a square grid with a peak of 100 in its middle. The less its spread, the faster it fades.
+pub fn bump(spread: F64, side: Size = 64) -> List<F64> {
+  List.filled_by(side * side, i => {
+    (x, y) = (i % side - side / 2, i / side - side / 2)
     100.0 * (-F64(x * x + y * y) / spread).exp()
   })
 }

@@ -1,7 +1,7 @@
 // Named and picked marks, as a caller sees them.
 
 import colors { Color }
-import heatmap { BadPalette, Counts, Legend, Palette, Picture, Scale, Summary, colorize }
+import heatmap { BadMark, BadPalette, Counts, Legend, Palette, Picture, Scale, Summary, colorize }
 import random
 import /src/samples
 
@@ -116,6 +116,32 @@ test "naming marks changes only the marked cells of any grid, dense or sparse" (
 test "with named marks, a palette of no colors, or of more than 16, is still refused" {
   size = each(0, 17)
   expect Palette.with_marks(List.filled(size, red), clear, cyan, red) fails BadPalette { size }
+}
+
+test "clashing marks are refused in the order missing, below, above" {
+  (navy, mixed, yellow) = (stops[0], colors.rgb(0x80, 0x80, 0x40), stops[1])
+  expect Palette.with_marks(stops, navy, mixed, yellow) fails BadMark {
+    mark: :missing,
+    color: navy,
+    shared_with: none,
+  }
+
+  expect Palette.with_marks(stops, none, mixed, yellow) fails BadMark {
+    mark: :below,
+    color: mixed,
+    shared_with: none,
+  }
+
+  expect Palette.with_marks(stops, red, red, yellow) fails BadMark {
+    mark: :below,
+    color: red,
+    shared_with: some(:missing),
+  }
+}
+
+test "a palette of one color has it all along the scale, and three marks" {
+  expect pixels_of(colorize(row, 6, 1, samples.palette_of("#008080"), zero_to_ten()).picture)
+    == samples.parse_colors("#999999 #669933 #008080 #008080 #008080 #006600")
 }
 
 fn oklab_distance(a: Color, b: Color) -> F64 {

@@ -115,6 +115,15 @@ test "the mean is the ordinary one on a logarithmic scale, which a zero anywhere
     == "straight from 0 to 1000"
 }
 
+test "on a given logarithmic scale, a pixel of zero or less is marked below" {
+  (summary, values, last) =
+    each((Summary.highest, "0 100", "#ffff00"), (Summary.mean, "-2.5 55", "#dede11"))
+  (palette, scale) = (samples.palette_of("navy yellow"), Scale.covering(:logarithmic, 1.0, 100.0))
+  panel = view([0, -5, 10, 100], 4, 1, palette, 2, 1, summary, scale)
+  expect shown(panel) == values and panel.counts == Counts { below: 2 }
+  expect "{panel.picture.pixel(0, 0)} {panel.picture.pixel(1, 0)}" == "#3300cc {last}"
+}
+
 test "a point outside the picture has no tooltip" {
   (x, y) = each((-1, 0), (0, -1), (2, 0), (0, 3), (Int.max_value(), Int.min_value()))
   expect view(eight, 4, 2, grays, 2, 3, :mean).tooltip(x, y) is none
@@ -187,6 +196,22 @@ test "a failure says what's wrong" {
   expect "{BadWindow { ..outside, grid_width: 0 }}" == "a grid of 0 by 2 has no cells to view"
   expect "{BadWindow { ..outside, window: Window { ..window, width: 0 } }}"
     == "a window of 0 by 1 has no cells to view"
+}
+
+fn refusal_of(width: Int, picture_width: Int) -> Text {
+  window = Window { left: 9, top: 0, width: 1, height: 1 }
+  _ = view([1, 2, 3, 4, 5, 6], width, 2, grays, picture_width, 1, :mean, none, window) catch e {
+    return "{e}"
+  }
+
+  panic("the view should fail")
+}
+
+test "a view fails for its grid's shape first, then for its size, and then for its window" {
+  expect refusal_of(4, 0) == "6 cells don't make a grid of 4 by 2"
+  expect refusal_of(3, 0) == "a view's width and height must be from 1 to 8192, and got 0 by 1"
+  expect refusal_of(3, 1)
+    == "a window of 1 by 1 at column 9 and row 0 isn't inside a grid of 3 by 2"
 }
 
 fn is_same(a: Legend, b: Legend) -> Bool { a.scale.kind == b.scale.kind and a.ticks == b.ticks }
