@@ -7,10 +7,10 @@ pub module
 import ./src/area_counts { are_counts_of }
 import ./src/cells { Grid }
 import ./src/choice
-import ./src/grid
+import ./src/parallel_paint
 import ./src/legend
 import ./src/legend_picture
-import ./src/paint as painting
+import ./src/vector_paint
 import ./src/palette
 import ./src/picture
 import ./src/scale
@@ -29,7 +29,7 @@ pub type LegendStyle = legend_picture.LegendStyle
 pub type Tick = legend.Tick
 pub type Position = legend.Position
 pub type Picture = picture.Picture
-pub type Counts = painting.Counts
+pub type Counts = vector_paint.Counts
 pub type View = viewing.View
 pub type Summary = tally.Summary
 pub type Window = viewing.Window
@@ -80,13 +80,13 @@ pub fn colorize<N: Number>(
 
   check_shape(cells.size, width, height)
   painted = if scale is some(given) {
-    grid.paint_on(cells, given, palette)
+    parallel_paint.paint_on(cells, given, palette)
   } else {
-    grid.choose_and_paint(cells, palette)
+    parallel_paint.choose_and_paint(cells, palette)
   }
 
   key = Legend.new(painted.scale, palette)
-  proof painting.painted_cells_match_the_legend(painted.rgba, cells, key)
+  proof vector_paint.painted_cells_match_the_legend(painted.rgba, cells, key)
   drawn = Picture { width, height, rgba: take painted.rgba }
   proof picture.pixels_are_in_order(drawn)
   Heatmap { picture: drawn, legend: key, counts: painted.counts }
@@ -214,9 +214,9 @@ pub fn paint<N: Number>(cells: [N], scale: Scale, palette: Palette, edit rgba: [
   claim result.missing == cells.count(cell => F64(cell).is_nan())
   claim never allocates
 
-  counts = painting.paint(cells, scale, palette, edit rgba)
+  counts = vector_paint.paint(cells, scale, palette, edit rgba)
   proof if Legend.new(scale, palette) returns key {
-    painting.painted_cells_match_the_legend(rgba, cells, key)
+    vector_paint.painted_cells_match_the_legend(rgba, cells, key)
   }
 
   counts

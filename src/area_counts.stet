@@ -2,7 +2,7 @@
 
 import ./axis { Span }
 import ./cells { Area, Grid, area_of }
-import ./paint { Counts, is_counted }
+import ./vector_paint { Counts, is_counted }
 import ./scale { Scale }
 
 pub spec fn are_counts_of<N: Number>(

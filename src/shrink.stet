@@ -11,7 +11,7 @@ import ./area_counts {
 import ./axis { Axis, Span }
 import ./blocks { block_size }
 import ./cells { Area, Grid, area_of }
-import ./paint { Counts }
+import ./vector_paint { Counts }
 import ./scale { Scale }
 import ./tally { Summary, is_summary_of, is_tally_of, tallies_add_up }
 import ./tile { Tallied, are_edges, is_tallied, max_width }

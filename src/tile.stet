@@ -10,7 +10,7 @@ import ./area_counts { are_counts_of, counts_add_across, counts_add_down, nothin
 import ./axis { Span }
 import ./blocks { prefetch_distance }
 import ./cells { Area, Grid, area_of }
-import ./paint { Counts, is_counted }
+import ./vector_paint { Counts, is_counted }
 import ./scale { Scale }
 import ./tally { Tally, is_tally_of }
 

@@ -4,9 +4,9 @@ import parallel
 import ./area_counts { are_counts_of }
 import ./axis { Axis, Span, max_pixels }
 import ./cells { Area, Grid, area_of }
-import ./grid as painter
+import ./parallel_paint
 import ./legend { Legend }
-import ./paint { Counts, painted_cells_match_the_legend }
+import ./vector_paint { Counts, painted_cells_match_the_legend }
 import ./palette { Palette }
 import ./picture { Picture }
 import ./scale { Scale }
@@ -149,7 +149,7 @@ pub fn fit<N: Number>(
     )
   }
 
-  painted = painter.paint_on(values, scale, palette)
+  painted = parallel_paint.paint_on(values, scale, palette)
   key = Legend.new(scale, palette)
   proof painted_cells_match_the_legend(painted.rgba, values, key)
   rgba = with_repeats(take painted.rgba, across, down)

@@ -1,11 +1,11 @@
 // Paints a whole grid, on all cores.
 
-part proofs/grid
+part proofs/parallel_paint
 
 import parallel
 import ./blocks { block_size, part_of }
 import ./choice { Candidates }
-import ./paint as painting { Counts, is_counted, is_painted, pixel_at, pixel_for }
+import ./vector_paint { Counts, is_counted, is_painted, pixel_at, pixel_for }
 import ./palette { Palette }
 import ./ruler { Ruler }
 import ./sample
@@ -25,7 +25,7 @@ pub fn paint_on<N: Number>(cells: [N], scale: Scale, palette: Palette) -> Painte
   claim is_counted(result.counts, cells, scale.low, scale.high)
 
   var rgba = blank(cells.size)
-  counts = paint(cells, none, scale, palette, edit rgba)
+  counts = paint_any_cells(cells, none, scale, palette, edit rgba)
   Painted { scale, rgba, counts }
 }
 
@@ -52,7 +52,7 @@ pub fn choose_and_paint<N: Number>(cells: [N], palette: Palette) -> Painted {
     return Painted { scale, rgba, counts }
   }
 
-  counts = paint(cells, index, found.even, palette, edit rgba)
+  counts = paint_any_cells(cells, index, found.even, palette, edit rgba)
   Painted { scale: found.even, rgba, counts }
 }
 
@@ -91,7 +91,7 @@ fn paint_if_positive<N: Number>(
   }
 }
 
-fn paint<N: Number>(
+fn paint_any_cells<N: Number>(
   cells: [N],
   index: Index<N>?,
   scale: Scale,
@@ -196,7 +196,7 @@ fn Job.paint_block<N: Number>(
   claim fails == (@is_positive_only and any cell in cells { F64(cell) <= 0.0 })
 
   counts = if index is some(found) and found.blocks[number].is_complete {
-    painting.paint_sparse_block(
+    vector_paint.paint_sparse_block(
       cells,
       found.blocks[number],
       found.common,
@@ -205,7 +205,7 @@ fn Job.paint_block<N: Number>(
       edit rgba,
     )
   } else {
-    painting.paint_block(cells, @measure, @palette, edit rgba)
+    vector_paint.paint_block(cells, @measure, @palette, edit rgba)
   }
 
   // A zero or a negative number falls off the low end, so most blocks needn't be searched.

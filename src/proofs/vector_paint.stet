@@ -1,6 +1,6 @@
 // Why the vector code paints what the legend shows.
 
-part of paint
+part of vector_paint
 
 proof fn code_picks_the_legends_color(code: Code, value: F64, measure: Ruler, palette: Palette) {
   require measure.top == palette.ramp.top(), is_code_for(code, value, measure)

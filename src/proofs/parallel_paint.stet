@@ -1,6 +1,6 @@
 // Why a grid is right if each of its parts is.
 
-part of grid
+part of parallel_paint
 
 // Whether these cells are painted and counted as the job asks, and are all allowed.
 spec fn shows<N: Number>(rgba: [u8], counts: Counts, cells: [N], job: Job) -> Bool {

@@ -2,7 +2,7 @@
 //
 // Each cell is read once and turned into a code, which picks its pixel from the palette's table.
 
-part proofs/paint
+part proofs/vector_paint
 
 import cpu/simd
 import cpu/simd512

@@ -13,8 +13,8 @@ test "bands and blocks make the picture that one thread would" {
     List.filled_by(size, _ => if rng.chance(0.1) { F64.nan() } else { rng.float() * 900.0 - 50.0 })
 
   var banded = List.filled(size * 4, u8(0)), whole = List.filled(size * 4, u8(0xff))
-  expect paint(cells, none, scale, sunset, edit banded, 2)
-    == painting.paint(cells, scale, sunset, edit whole)
+  expect paint_any_cells(cells, none, scale, sunset, edit banded, 2)
+    == vector_paint.paint(cells, scale, sunset, edit whole)
   expect banded == whole
 }
 
@@ -25,8 +25,8 @@ test "an index doesn't change the picture or the counts" (seed: u32) {
   scale = if rng.chance(0.5) { samples.any_scale(edit rng) } else { choice.choose_scale(cells) }
 
   var indexed = List.filled(cells.size * 4, u8(0)), whole = List.filled(cells.size * 4, u8(0xff))
-  expect paint(cells, index, scale, sunset, edit indexed, 2)
-    == paint(cells, none, scale, sunset, edit whole)
+  expect paint_any_cells(cells, index, scale, sunset, edit indexed, 2)
+    == paint_any_cells(cells, none, scale, sunset, edit whole)
   expect indexed == whole
 }
 
@@ -35,7 +35,7 @@ fn expect_chosen_and_painted(cells: [F64]) -> Scale {
   var apart = List.filled(cells.size * 4, u8(0xff))
   chosen = choice.choose_scale(cells)
   expect (together.scale.kind, together.scale.numbers) == (chosen.kind, chosen.numbers)
-  expect together.counts == painting.paint(cells, chosen, sunset, edit apart)
+  expect together.counts == vector_paint.paint(cells, chosen, sunset, edit apart)
   expect together.rgba == apart
   together.scale
 }
