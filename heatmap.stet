@@ -5,7 +5,7 @@
 pub module
 
 import ./src/area_counts { are_counts_of }
-import ./src/cells { Grid }
+import ./src/grid { Grid }
 import ./src/choice
 import ./src/parallel_paint
 import ./src/legend

@@ -7,7 +7,7 @@ import ./heatmap {
   Counts, Heatmap, Legend, Palette, Scale, Summary, Tooltip, View, Window, is_share,
 }
 import ./src/area_counts
-import ./src/cells { Grid }
+import ./src/grid { Grid }
 import ./src/legend
 import ./src/tally { is_summary_of }
 import ./src/view { area_in, is_inside }
@@ -24,7 +24,7 @@ pub proof fn ticks_have_their_values_colors(key: Legend) {
 
 // The legends of one scale, with no marks named and with some. Every picture has its legend's
 // colors.
-pub fn legends_both_ways(
+pub fn plain_and_named_legends(
   scale: Scale,
   stops: [Color],
   missing: Color?,
@@ -157,7 +157,7 @@ spec fn keeps(tip: Tooltip, column: Int, row: Int, cell: F64, summary: Summary) 
 }
 
 // On the same scale, a view of a whole grid at its own size is what `colorize` makes of it.
-fn color_both_ways<N: Number>(
+fn colorize_and_view<N: Number>(
   cells: [N],
   width: Int,
   height: Int,
@@ -284,32 +284,32 @@ pub fn view_int(
   view_as_promised(cells, width, height, palette, size, summary, scale, window)
 }
 
-pub fn both_ways_f64(
+pub fn colorize_and_view_f64(
   cells: [F64],
   width: Int,
   height: Int,
   palette: Palette,
   summary: Summary,
 ) -> (Heatmap, View) {
-  color_both_ways(cells, width, height, palette, summary)
+  colorize_and_view(cells, width, height, palette, summary)
 }
 
-pub fn both_ways_f32(
+pub fn colorize_and_view_f32(
   cells: [F32],
   width: Int,
   height: Int,
   palette: Palette,
   summary: Summary,
 ) -> (Heatmap, View) {
-  color_both_ways(cells, width, height, palette, summary)
+  colorize_and_view(cells, width, height, palette, summary)
 }
 
-pub fn both_ways_int(
+pub fn colorize_and_view_int(
   cells: [Int],
   width: Int,
   height: Int,
   palette: Palette,
   summary: Summary,
 ) -> (Heatmap, View) {
-  color_both_ways(cells, width, height, palette, summary)
+  colorize_and_view(cells, width, height, palette, summary)
 }

@@ -49,9 +49,9 @@ test "each kind of number has a view that keeps its spike, and one at its own si
   expect panels.all(panel => panel.tooltip(1, 1)?.value == 90.0)
 
   pairs = [
-    both_ways_f64(doubles, 10, 10, grays, :mean),
-    both_ways_f32(singles, 10, 10, grays, :mean),
-    both_ways_int(cells, 10, 10, grays, :mean),
+    colorize_and_view_f64(doubles, 10, 10, grays, :mean),
+    colorize_and_view_f32(singles, 10, 10, grays, :mean),
+    colorize_and_view_int(cells, 10, 10, grays, :mean),
   ]
 
   expect pairs.all(((map, panel)) => map.picture == panel.picture and map.counts == panel.counts)
@@ -59,7 +59,8 @@ test "each kind of number has a view that keeps its spike, and one at its own si
 
 test "a legend with a named mark has it, and the shades of one without" {
   (stops, red) = (samples.parse_colors("black white"), colors.rgb(255, 0, 0))
-  (plain, named) = legends_both_ways(Scale.covering(:straight, 0.0, 10.0), stops, none, none, red)
+  (plain, named) =
+    plain_and_named_legends(Scale.covering(:straight, 0.0, 10.0), stops, none, none, red)
   expect named.color_of(11.0) == red and plain.color_of(11.0) != red
   expect named.color_of(7.0) == plain.color_of(7.0)
 }

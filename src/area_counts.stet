@@ -1,7 +1,7 @@
 // What it means to have counted an area's cells, and why the counts of its parts add up.
 
 import ./axis { Span }
-import ./cells { Area, Grid, area_of }
+import ./grid { Area, Grid, area_of }
 import ./vector_paint { Counts, is_counted }
 import ./scale { Scale }
 

@@ -44,14 +44,14 @@ spec fn covers(scale: Scale, taken: Sample) -> Bool {
 
 // Whether the values trail off toward zero, as a plume's do. A logarithmic scale would spend its
 // colors on those tails, and the peak is so far above the bulk that it could pass for outliers.
-fn fades(taken: Sample, bulk: Span) -> Bool {
+fn fades(taken: Sample, bulk: Interval) -> Bool {
   bulk.low >= 0.0
     and has_faint_value(taken, bulk)
     and is_crowded_low(taken, bulk)
     and taken.values.all(value => value >= 0.0)
 }
 
-simd fn has_faint_value(taken: Sample, bulk: Span) -> Bool {
+simd fn has_faint_value(taken: Sample, bulk: Interval) -> Bool {
   if bulk.low > 0.0 { return is_faint(bulk.low, bulk) }
 
   // This bulk reaches zero, so no positive value is under it.
@@ -60,16 +60,16 @@ simd fn has_faint_value(taken: Sample, bulk: Span) -> Bool {
 }
 
 // Whether a value is positive, and yet next to nothing beside the bulk's high end.
-inline fn is_faint(value: F64, bulk: Span) -> Bool { value > 0.0 and bulk.high > value * 1e15 }
+inline fn is_faint(value: F64, bulk: Interval) -> Bool { value > 0.0 and bulk.high > value * 1e15 }
 
-fn up_to_peak(taken: Sample, bulk: Span) -> Scale {
+fn up_to_peak(taken: Sample, bulk: Interval) -> Scale {
   peak = taken.values.max() else panic("a grid that fades has values")
 
   // The bulk has the background, which may be higher.
-  cover(:straight, Span { low: 0.0, high: max(peak, bulk.high) })
+  cover(:straight, Interval { low: 0.0, high: max(peak, bulk.high) })
 }
 
-fn logarithmic_for(taken: Sample, bulk: Span, tails: [F64]) -> Scale? {
+fn logarithmic_for(taken: Sample, bulk: Interval, tails: [F64]) -> Scale? {
   claim if result is some(scale) { scale.kind is :logarithmic }
 
   spans_two_powers = bulk.low > 0.0 and bulk.high >= bulk.low * 100.0
@@ -81,28 +81,28 @@ fn logarithmic_for(taken: Sample, bulk: Span, tails: [F64]) -> Scale? {
   cover(:logarithmic, bulk.stretched(tails, bulk.low / ratio, bulk.high * ratio))
 }
 
-fn even_for(bulk: Span, tails: [F64]) -> Scale {
+fn even_for(bulk: Interval, tails: [F64]) -> Scale {
   claim result.kind != :logarithmic
 
   width = bulk.high - bulk.low
-  span = bulk.stretched(tails, bulk.low - width, bulk.high + width)
-  if span.low == span.high { return cover(:straight, from_zero(span.low)) }
-  cover(if is_balanced(span) { :two_sided } else { :straight }, span)
+  interval = bulk.stretched(tails, bulk.low - width, bulk.high + width)
+  if interval.low == interval.high { return cover(:straight, from_zero(interval.low)) }
+  cover(if is_balanced(interval) { :two_sided } else { :straight }, interval)
 }
 
-data Span { low: F64, high: F64 }
+data Interval { low: F64, high: F64 }
 
-// Returns the span of the background, and of all the other values but the lowest and highest few.
-// It also returns those two tails.
-fn bulk_of(taken: Sample) -> (Span, List<F64>) {
+// Returns the interval of the background, and of all the other values but the lowest and highest
+// few. It also returns those two tails.
+fn bulk_of(taken: Sample) -> (Interval, List<F64>) {
   if taken.values.is_empty() {
     only = taken.background else 0.0
-    return (Span { low: only, high: only }, [])
+    return (Interval { low: only, high: only }, [])
   }
 
   tail = tail_size(taken.values.size)
   (lowest, highest) = (ranks.lowest(taken.values, tail + 1), ranks.highest(taken.values, tail + 1))
-  var bulk = Span { low: lowest[tail], high: highest[tail] }
+  var bulk = Interval { low: lowest[tail], high: highest[tail] }
   if taken.background is some(background) { bulk = bulk.including(background) }
   (bulk, lowest[..tail] + highest[..tail])
 }
@@ -114,40 +114,45 @@ fn tail_size(values: Size) -> Size {
 
 // Takes in the sampled values between two fences. Those beyond are outliers, which would squeeze
 // the rest of the picture into a few shades, so they're left to fall off the ends.
-fn Span.stretched(self, tails: [F64], low_fence: F64, high_fence: F64) -> Span {
-  var span = self
+fn Interval.stretched(self, tails: [F64], low_fence: F64, high_fence: F64) -> Interval {
+  var interval = self
   for value in tails {
-    if low_fence <= value <= high_fence { span = span.including(value) }
+    if low_fence <= value <= high_fence { interval = interval.including(value) }
   }
 
-  span
+  interval
 }
 
-fn Span.including(self, value: F64) -> Span {
-  Span { low: min(@low, value), high: max(@high, value) }
+fn Interval.including(self, value: F64) -> Interval {
+  Interval { low: min(@low, value), high: max(@high, value) }
 }
 
 // Whether a straight scale over the bulk would crowd half of the values into its lowest tenth.
-simd fn is_crowded_low(taken: Sample, bulk: Span) -> Bool {
+simd fn is_crowded_low(taken: Sample, bulk: Interval) -> Bool {
   tenth = (bulk.high - bulk.low) / 10.0
   not taken.values.is_empty()
     and taken.values.count(value => value - bulk.low < tenth) * 2 >= taken.values.size
 }
 
-// Whether the span reaches to both sides of zero, and at least a quarter as far on the shorter one.
-fn is_balanced(span: Span) -> Bool { min(-span.low, span.high) * 4.0 >= max(-span.low, span.high) }
+// Whether the interval reaches to both sides of zero, and at least a quarter as far on the shorter
+// one.
+fn is_balanced(interval: Interval) -> Bool {
+  min(-interval.low, interval.high) * 4.0 >= max(-interval.low, interval.high)
+}
 
 // A grid with only one value has no range of its own.
-fn from_zero(value: F64) -> Span {
+fn from_zero(value: F64) -> Interval {
   if value == 0.0 {
-    Span { low: 0.0, high: 1.0 }
+    Interval { low: 0.0, high: 1.0 }
   } else {
-    Span { low: 0.0, high: 0.0 }.including(value)
+    Interval { low: 0.0, high: 0.0 }.including(value)
   }
 }
 
-fn cover(kind: Kind, span: Span) -> Scale {
-  Scale.covering(kind, span.low, span.high) catch _ { panic("a sample's span is a valid range") }
+fn cover(kind: Kind, interval: Interval) -> Scale {
+  Scale.covering(kind, interval.low, interval.high) catch _ {
+    panic("a sample's interval is a valid range")
+  }
 }
 
 fn has_zero_or_less_on_all_cores<N: Number>(cells: [N]) -> Bool {

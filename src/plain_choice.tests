@@ -15,7 +15,7 @@ pub fn choose_scale<N: Number>(cells: [N]) -> Scale {
       and is_crowded_low(taken, bulk)
       and all.first_where(value => value > 0.0 and bulk.low <= value <= bulk.high) is some(least)
       and bulk.high > 1e15 * least {
-    return cover(:straight, Span { low: 0.0, high: all[all.size - 1] })
+    return cover(:straight, Interval { low: 0.0, high: all[all.size - 1] })
   }
 
   if is_crowded_low(taken, bulk)
@@ -26,52 +26,56 @@ pub fn choose_scale<N: Number>(cells: [N]) -> Scale {
   }
 
   width = bulk.high - bulk.low
-  span = bulk.stretched(taken, bulk.low - width, bulk.high + width)
-  if span.low == span.high { return cover(:straight, from_zero(span.low)) }
-  cover(if is_balanced(span) { :two_sided } else { :straight }, span)
+  interval = bulk.stretched(taken, bulk.low - width, bulk.high + width)
+  if interval.low == interval.high { return cover(:straight, from_zero(interval.low)) }
+  cover(if is_balanced(interval) { :two_sided } else { :straight }, interval)
 }
 
-data Span { low: F64, high: F64 }
+data Interval { low: F64, high: F64 }
 
-fn bulk_of(taken: Sample) -> Span {
+fn bulk_of(taken: Sample) -> Interval {
   if taken.values.is_empty() {
     only = taken.background else 0.0
-    return Span { low: only, high: only }
+    return Interval { low: only, high: only }
   }
 
   tail = if 20 <= taken.values.size <= 99 { 1 } else { taken.values.size / 100 }
-  bulk = Span { low: taken.values[tail], high: taken.values[taken.values.size - 1 - tail] }
+  bulk = Interval { low: taken.values[tail], high: taken.values[taken.values.size - 1 - tail] }
   if taken.background is some(background) { bulk.including(background) } else { bulk }
 }
 
-fn Span.stretched(self, taken: Sample, low_fence: F64, high_fence: F64) -> Span {
-  var span = self
+fn Interval.stretched(self, taken: Sample, low_fence: F64, high_fence: F64) -> Interval {
+  var interval = self
   for value in taken.values {
-    if low_fence <= value <= high_fence { span = span.including(value) }
+    if low_fence <= value <= high_fence { interval = interval.including(value) }
   }
 
-  span
+  interval
 }
 
-fn Span.including(self, value: F64) -> Span {
-  Span { low: min(@low, value), high: max(@high, value) }
+fn Interval.including(self, value: F64) -> Interval {
+  Interval { low: min(@low, value), high: max(@high, value) }
 }
 
-fn is_crowded_low(taken: Sample, bulk: Span) -> Bool {
+fn is_crowded_low(taken: Sample, bulk: Interval) -> Bool {
   median = taken.values.get((taken.values.size - 1) / 2) else return false
   median - bulk.low < (bulk.high - bulk.low) / 10.0
 }
 
-fn is_balanced(span: Span) -> Bool { min(-span.low, span.high) * 4.0 >= max(-span.low, span.high) }
+fn is_balanced(interval: Interval) -> Bool {
+  min(-interval.low, interval.high) * 4.0 >= max(-interval.low, interval.high)
+}
 
-fn from_zero(value: F64) -> Span {
+fn from_zero(value: F64) -> Interval {
   if value == 0.0 {
-    Span { low: 0.0, high: 1.0 }
+    Interval { low: 0.0, high: 1.0 }
   } else {
-    Span { low: 0.0, high: 0.0 }.including(value)
+    Interval { low: 0.0, high: 0.0 }.including(value)
   }
 }
 
-fn cover(kind: Kind, span: Span) -> Scale {
-  Scale.covering(kind, span.low, span.high) catch _ { panic("a sample's span is a valid range") }
+fn cover(kind: Kind, interval: Interval) -> Scale {
+  Scale.covering(kind, interval.low, interval.high) catch _ {
+    panic("a sample's interval is a valid range")
+  }
 }

@@ -10,7 +10,7 @@ import ./area_counts {
 }
 import ./axis { Axis, Span }
 import ./blocks { block_size }
-import ./cells { Area, Grid, area_of }
+import ./grid { Area, Grid, area_of }
 import ./vector_paint { Counts }
 import ./scale { Scale }
 import ./tally { Summary, is_summary_of, is_tally_of, tallies_add_up }

@@ -70,18 +70,18 @@ simd fn index_block<N: Number>(cells: [N], background: N?) -> Block<N> {
   simd512.enable()
   var all_rows = [u64(0); block_size / row_size]
   edit rows = all_rows[..cells.size.ceil_div(row_size)]
-  (common, is_all_marked) = if background is some(same) {
-    (F64(same), mark(cells, edit rows, cell => cell != same))
+  (common, is_all_set) = if background is some(same) {
+    (F64(same), set_bits(cells, edit rows, cell => cell != same))
   } else {
-    (F64.nan(), mark(cells, edit rows, cell => cell == cell))
+    (F64.nan(), set_bits(cells, edit rows, cell => cell == cell))
   }
 
   prove every at in 0..cells.size {
-    if is_wanted(cells[at], common) { is_marked(rows, at) }
+    if is_wanted(cells[at], common) { is_set(rows, at) }
   }
 
   prove every at in 0..cells.size {
-    if is_all_marked { is_marked(rows, at) or is_alike(F64(cells[at]), common) }
+    if is_all_set { is_set(rows, at) or is_alike(F64(cells[at]), common) }
   }
 
   var offsets = offsets_of(rows)
@@ -99,7 +99,7 @@ simd fn index_block<N: Number>(cells: [N], background: N?) -> Block<N> {
   prove every cell in listed { is_wanted(cell, common) }
   prove every at in 0..cells.size { offsets.has(at) == is_wanted(cells[at], common) }
 
-  Block { offsets, cells: listed, is_complete: is_all_marked and is_all_wanted }
+  Block { offsets, cells: listed, is_complete: is_all_set and is_all_wanted }
 }
 
 inline fn is_wanted<N: Number>(cell: N, common: F64) -> Bool {
@@ -108,26 +108,26 @@ inline fn is_wanted<N: Number>(cell: N, common: F64) -> Bool {
 
 // Sets the bit of each finite cell that differs, and perhaps of others that differ. Returns true if
 // it left none of those out.
-inline fn mark<N: Number>(cells: [N], edit rows: [u64], differs: pure fn(N) -> Bool) -> Bool {
+inline fn set_bits<N: Number>(cells: [N], edit rows: [u64], differs: pure fn(N) -> Bool) -> Bool {
   require rows.size == cells.size.ceil_div(row_size)
   proved require every row in rows { row == 0 }
 
   claim every at in 0..rows.size * row_size {
-    if is_marked(rows, at) { at < cells.size }
+    if is_set(rows, at) { at < cells.size }
   }
 
   claim every at, cell in cells {
-    if differs(cell) and (result or is_finite(cell)) { is_marked(rows, at) }
+    if differs(cell) and (result or is_finite(cell)) { is_set(rows, at) }
   }
 
-  var is_all_marked = true
+  var is_all_set = true
   whole_rows = cells.size / row_size
   for step in 0..whole_rows {
     invariant every at in 0..whole_rows * row_size {
       if step_of(at / row_size, whole_rows) < step
           and differs(cells[at])
-          and (is_all_marked or is_finite(cells[at])) {
-        is_marked(rows, at)
+          and (is_all_set or is_finite(cells[at])) {
+        is_set(rows, at)
       }
     }
 
@@ -140,7 +140,7 @@ inline fn mark<N: Number>(cells: [N], edit rows: [u64], differs: pure fn(N) -> B
     // A patch of infinities or of missing cells would be slow to list and then remove.
     if mask.count_ones() > 2 * usual_count {
       finite = mask & masks.bitmask_x64(k => is_finite(row[k]))
-      is_all_marked &= finite == mask
+      is_all_set &= finite == mask
       mask = finite
     }
 
@@ -155,7 +155,7 @@ inline fn mark<N: Number>(cells: [N], edit rows: [u64], differs: pure fn(N) -> B
     rows[whole_rows] |= u64(Int(differs(cell))) << k
   }
 
-  is_all_marked
+  is_all_set
 }
 
 // Unlike a test of the cell as an F64, this compiles to nothing for an integer.

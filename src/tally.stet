@@ -1,7 +1,7 @@
 // Sums up a rectangle of cells as one value.
 
 import ./axis { Span }
-import ./cells { Area, Grid, area_of }
+import ./grid { Area, Grid, area_of }
 
 pub type Summary = highest | lowest | mean
 

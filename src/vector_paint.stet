@@ -249,11 +249,11 @@ inline fn paint_by<N: Number>(
   claim is_painted(rgba, cells, _measure, palette)
   claim is_counted(result, cells, _measure.low, _measure.high)
 
-  spec marks = cells.map(cell => mark_of(F64(cell), _measure))
+  spec mark_codes = cells.map(cell => mark_code_of(F64(cell), _measure))
 
   prove every i in 0..cells.size {
     palette.pixel(code_of(F64(cells[i]))) == pixel_for(F64(cells[i]), _measure, palette)
-      and min(code_of(F64(cells[i])), 0) == marks[i]
+      and min(code_of(F64(cells[i])), 0) == mark_codes[i]
   } by {
     code_picks_the_legends_color(code_of(F64(cells[i])), F64(cells[i]), _measure, palette)
   }
@@ -268,9 +268,9 @@ inline fn paint_by<N: Number>(
       }
     }
 
-    invariant is_tally(below, marks, below_code, step)
-    invariant is_tally(above, marks, above_code, step)
-    invariant is_tally(missing, marks, missing_code, step)
+    invariant has_counted(below, mark_codes, below_code, step)
+    invariant has_counted(above, mark_codes, above_code, step)
+    invariant has_counted(missing, mark_codes, missing_code, step)
 
     at = interleaved(step, rows) * lanes
     for k in 0..lanes by 8 { cells.prefetch(at + prefetch_distance + k) }
@@ -291,16 +291,16 @@ inline fn paint_by<N: Number>(
       set_pixel(edit rgba, at + k, row[k])
     }
 
-    tally(edit below, codes, below_code)
-    tally(edit above, codes, above_code)
-    tally(edit missing, codes, missing_code)
-    proof a_step_adds_its_row(marks, codes, step)
+    count_in_lanes(edit below, codes, below_code)
+    count_in_lanes(edit above, codes, above_code)
+    count_in_lanes(edit missing, codes, missing_code)
+    proof a_step_adds_its_row(mark_codes, codes, step)
   }
 
   proof {
-    whole_tally_is_the_count(below, marks, below_code)
-    whole_tally_is_the_count(above, marks, above_code)
-    whole_tally_is_the_count(missing, marks, missing_code)
+    lanes_add_up_to_the_count(below, mark_codes, below_code)
+    lanes_add_up_to_the_count(above, mark_codes, above_code)
+    lanes_add_up_to_the_count(missing, mark_codes, missing_code)
   }
 
   var counts = Counts { below: total(below), above: total(above), missing: total(missing) }
@@ -309,9 +309,9 @@ inline fn paint_by<N: Number>(
       pixel_at(rgba, j) == pixel_for(F64(cells[j]), _measure, palette)
     }
 
-    invariant counts.below == marks[..i].count_of(below_code)
-    invariant counts.above == marks[..i].count_of(above_code)
-    invariant counts.missing == marks[..i].count_of(missing_code)
+    invariant counts.below == mark_codes[..i].count_of(below_code)
+    invariant counts.above == mark_codes[..i].count_of(above_code)
+    invariant counts.missing == mark_codes[..i].count_of(missing_code)
 
     code = code_of(F64(cells[i]))
     set_pixel(edit rgba, i, pixels[code - missing_code])
@@ -320,7 +320,7 @@ inline fn paint_by<N: Number>(
     counts.missing += Int(code == missing_code)
   }
 
-  proof marks_count_the_cells(marks, cells, _measure)
+  proof mark_codes_count_the_cells(mark_codes, cells, _measure)
   counts
 }
 
@@ -335,7 +335,7 @@ inline fn set_pixel(edit rgba: [u8], at: Int, pixel: u32) {
 }
 
 // Adds one to the count of each lane that has this code.
-inline fn tally(edit counts: [u32; lanes], codes: [Code; lanes], code: Code) {
+inline fn count_in_lanes(edit counts: [u32; lanes], codes: [Code; lanes], code: Code) {
   proved require counts.sum() <= block_size
 
   claim counts.sum() == (old counts).sum() + codes.count_of(code)

@@ -3,7 +3,7 @@
 import parallel
 import ./area_counts { are_counts_of }
 import ./axis { Axis, Span, max_pixels }
-import ./cells { Area, Grid, area_of }
+import ./grid { Area, Grid, area_of }
 import ./parallel_paint
 import ./legend { Legend }
 import ./vector_paint { Counts, painted_cells_match_the_legend }

@@ -2,16 +2,16 @@
 
 part of sparse
 
-spec fn is_marked(rows: [u64], at: Int) -> Bool {
+spec fn is_set(rows: [u64], at: Int) -> Bool {
   0 <= at < rows.size * row_size and has_bit(rows[at / row_size], at % row_size)
 }
 
 // The positions of the bits that are set, counting through all the rows.
 spec fn positions_in(rows: [u64]) -> [Int] {
   claim is_rising(result)
-  claim every at in result { is_marked(rows, at) }
+  claim every at in result { is_set(rows, at) }
   claim every at in 0..rows.size * row_size {
-    if is_marked(rows, at) { result.has(at) }
+    if is_set(rows, at) { result.has(at) }
   }
 
   last = rows.last() else return []

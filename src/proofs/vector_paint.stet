@@ -6,7 +6,7 @@ proof fn code_picks_the_legends_color(code: Code, value: F64, measure: Ruler, pa
   require measure.top == palette.ramp.top(), is_code_for(code, value, measure)
 
   claim palette.pixel(code) == pixel_for(value, measure, palette)
-  claim min(code, 0) == mark_of(value, measure)
+  claim min(code, 0) == mark_code_of(value, measure)
 }
 
 proof fn pixel_matches_the_legend(rgba: [u8], i: Int, value: F64, key: Legend) {
@@ -20,85 +20,90 @@ proof fn pixel_matches_the_legend(rgba: [u8], i: Int, value: F64, key: Legend) {
 }
 
 // The code of a value that's off the scale, or else 0.
-spec fn mark_of(value: F64, measure: Ruler) -> Int {
+spec fn mark_code_of(value: F64, measure: Ruler) -> Int {
   opaque
 
   if value.is_nan() { return missing_code }
   if value < measure.low { below_code } else if value > measure.high { above_code } else { 0 }
 }
 
-proof fn marks_count_the_cells<N: Number>(marks: [Int], cells: [N], measure: Ruler) {
-  require marks.size == cells.size
-  require every i in 0..cells.size { marks[i] == mark_of(F64(cells[i]), measure) }
+proof fn mark_codes_count_the_cells<N: Number>(mark_codes: [Int], cells: [N], measure: Ruler) {
+  require mark_codes.size == cells.size
+  require every i in 0..cells.size { mark_codes[i] == mark_code_of(F64(cells[i]), measure) }
 
-  claim marks.count_of(below_code) == cells.count(cell => F64(cell) < measure.low)
-  claim marks.count_of(above_code) == cells.count(cell => F64(cell) > measure.high)
-  claim marks.count_of(missing_code) == cells.count(cell => F64(cell).is_nan())
+  claim mark_codes.count_of(below_code) == cells.count(cell => F64(cell) < measure.low)
+  claim mark_codes.count_of(above_code) == cells.count(cell => F64(cell) > measure.high)
+  claim mark_codes.count_of(missing_code) == cells.count(cell => F64(cell).is_nan())
 
   if cells.size > 0 {
     last = cells.size - 1
-    marks_count_the_cells(marks[..last], cells[..last], measure)
-    unfold mark_of(F64(cells[last]), measure)
+    mark_codes_count_the_cells(mark_codes[..last], cells[..last], measure)
+    unfold mark_code_of(F64(cells[last]), measure)
   }
 }
 
-// Whether the lanes have counted a mark in just the rows that the first `steps` steps read.
-spec fn is_tally(counts: [u32; lanes], marks: [Int], mark: Int, steps: Int) -> Bool {
-  counts.sum() == count_read(marks, mark, steps) and counts.sum() <= steps * lanes
+// Whether the lanes have counted a mark's code in just the rows that the first `steps` steps read.
+spec fn has_counted(counts: [u32; lanes], mark_codes: [Int], code: Int, steps: Int) -> Bool {
+  counts.sum() == count_read(mark_codes, code, steps) and counts.sum() <= steps * lanes
 }
 
-spec fn count_read(marks: [Int], mark: Int, steps: Int) -> Int {
+spec fn count_read(mark_codes: [Int], code: Int, steps: Int) -> Int {
   opaque
 
   claim if steps == 0 { result == 0 }
 
-  range_list(0, marks.size / lanes).sum(row => count_if_read(marks, mark, steps, row))
+  range_list(0, mark_codes.size / lanes).sum(row => count_if_read(mark_codes, code, steps, row))
 }
 
-spec fn count_if_read(marks: [Int], mark: Int, steps: Int, row: Int) -> Int {
-  if step_of(row, marks.size / lanes) < steps { row_of(marks, row).count_of(mark) } else { 0 }
+spec fn count_if_read(mark_codes: [Int], code: Int, steps: Int, row: Int) -> Int {
+  if step_of(row, mark_codes.size / lanes) < steps {
+    row_of(mark_codes, row).count_of(code)
+  } else {
+    0
+  }
 }
 
-spec fn row_of(marks: [Int], row: Int) -> [Int] {
-  if 0 <= row < marks.size / lanes { marks[row * lanes..row * lanes + lanes] } else { [] }
+spec fn row_of(mark_codes: [Int], row: Int) -> [Int] {
+  if 0 <= row < mark_codes.size / lanes { mark_codes[row * lanes..row * lanes + lanes] } else { [] }
 }
 
-proof fn a_step_adds_its_row(marks: [Int], codes: [Code; lanes], step: Size) {
-  spec rows = marks.size / lanes
+proof fn a_step_adds_its_row(mark_codes: [Int], codes: [Code; lanes], step: Size) {
+  spec rows = mark_codes.size / lanes
 
-  require marks.size <= block_size, step < rows
+  require mark_codes.size <= block_size, step < rows
   require every k in 0..lanes {
-    min(codes[k], 0) == marks[interleaved(step, rows) * lanes + k]
+    min(codes[k], 0) == mark_codes[interleaved(step, rows) * lanes + k]
   }
 
-  claim every mark: Code {
-    if mark < 0 {
-      count_read(marks, mark, step + 1) == count_read(marks, mark, step) + codes.count_of(mark)
+  claim every code: Code {
+    if code < 0 {
+      count_read(mark_codes, code, step + 1)
+        == count_read(mark_codes, code, step) + codes.count_of(code)
     }
   } by {
     row = interleaved(step, rows)
     sum_differs_at(
       range_list(0, rows),
       row,
-      each => count_if_read(marks, mark, step + 1, each),
-      each => count_if_read(marks, mark, step, each),
+      each => count_if_read(mark_codes, code, step + 1, each),
+      each => count_if_read(mark_codes, code, step, each),
     )
     prove every n in 0..=lanes {
-      codes[..n].count_of(mark) == row_of(marks, row)[..n].count_of(mark)
+      codes[..n].count_of(code) == row_of(mark_codes, row)[..n].count_of(code)
     }
   }
 }
 
-proof fn whole_tally_is_the_count(counts: [u32; lanes], marks: [Int], mark: Int) {
-  spec rows = marks.size / lanes
+proof fn lanes_add_up_to_the_count(counts: [u32; lanes], mark_codes: [Int], code: Int) {
+  spec rows = mark_codes.size / lanes
 
-  require is_tally(counts, marks, mark, rows)
+  require has_counted(counts, mark_codes, code, rows)
 
-  claim counts.sum() == marks[..rows * lanes].count_of(mark)
+  claim counts.sum() == mark_codes[..rows * lanes].count_of(code)
 
   prove every n in 0..=rows {
-    range_list(0, n).sum(row => count_if_read(marks, mark, rows, row))
-      == marks[..n * lanes].count_of(mark)
+    range_list(0, n).sum(row => count_if_read(mark_codes, code, rows, row))
+      == mark_codes[..n * lanes].count_of(code)
   }
 }
 
