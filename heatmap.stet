@@ -5,6 +5,7 @@
 pub module
 
 import ./src/area_counts { are_counts_of }
+import ./src/counts
 import ./src/grid { Grid }
 import ./src/choice
 import ./src/parallel_paint
@@ -29,7 +30,7 @@ pub type LegendStyle = legend_picture.LegendStyle
 pub type Tick = legend.Tick
 pub type Position = legend.Position
 pub type Picture = picture.Picture
-pub type Counts = vector_paint.Counts
+pub type Counts = counts.Counts
 pub type View = viewing.View
 pub type Summary = tally.Summary
 pub type Window = viewing.Window

@@ -1,8 +1,8 @@
 // What it means to have counted an area's cells, and why the counts of its parts add up.
 
 import ./axis { Span }
+import ./counts { Counts, is_counted, is_sum }
 import ./grid { Area, Grid, area_of }
-import ./vector_paint { Counts, is_counted }
 import ./scale { Scale }
 
 pub spec fn are_counts_of<N: Number>(
@@ -16,12 +16,6 @@ pub spec fn are_counts_of<N: Number>(
   counts.below == grid.count(area, value => value < scale.low)
     and counts.above == grid.count(area, value => value > scale.high)
     and counts.missing == grid.count(area, value => value.is_nan())
-}
-
-pub spec fn is_sum(total: Counts, a: Counts, b: Counts) -> Bool {
-  total.below == a.below + b.below
-    and total.above == a.above + b.above
-    and total.missing == a.missing + b.missing
 }
 
 pub proof fn nothing_has_no_counts<N: Number>(grid: Grid<N>, area: Area, scale: Scale) {

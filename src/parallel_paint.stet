@@ -5,7 +5,8 @@ part proofs/parallel_paint
 import parallel
 import ./blocks { block_size, part_of }
 import ./choice { Candidates }
-import ./vector_paint { Counts, is_counted, is_painted, pixel_at, pixel_for }
+import ./vector_paint { is_painted, pixel_at, pixel_for }
+import ./counts { Counts, is_counted, is_total, total }
 import ./palette { Palette }
 import ./ruler { Ruler }
 import ./sample
@@ -133,11 +134,8 @@ fn Job.paint_bands<N: Number>(
   claim if succeeds { shows(rgba, result, cells, self) }
 
   band_size = band_blocks * block_size
-  var by_band = List<Counts?>.filled(cells.size.ceil_div(band_size), none)
+  var by_band = List.filled(cells.size.ceil_div(band_size), Counts {})
   parallel.each_index(by_band.size, band => {
-    invariant every j in band..by_band.size { by_band[j] is none }
-
-    // Each band so far is right, unless it gave up and so has no counts.
     invariant shows_parts(rgba, by_band[..band], cells, band_size, self)
 
     band_cells = cells.chunk_up_to(band, band_size)
@@ -164,12 +162,10 @@ fn Job.paint_band<N: Number>(
   }
 
   claim if succeeds { shows(rgba, result, cells, self) }
+  claim fails == gives_up(cells, self)
 
-  var by_block = List<Counts?>.filled(cells.size.ceil_div(block_size), none)
+  var by_block = List.filled(cells.size.ceil_div(block_size), Counts {})
   parallel.each_index(by_block.size, i => {
-    invariant every j in i..by_block.size { by_block[j] is none }
-
-    // Each block so far is right, unless it gave up and so has no counts.
     invariant shows_parts(rgba, by_block[..i], cells, block_size, self)
 
     block_cells = cells.chunk_up_to(i, block_size)
@@ -193,7 +189,7 @@ fn Job.paint_block<N: Number>(
   proved require has_block(index, number, cells)
 
   claim if succeeds { shows(rgba, result, cells, self) }
-  claim fails == (@is_positive_only and any cell in cells { F64(cell) <= 0.0 })
+  claim fails == gives_up(cells, self)
 
   counts = if index is some(found) and found.blocks[number].is_complete {
     vector_paint.paint_sparse_block(
@@ -211,17 +207,6 @@ fn Job.paint_block<N: Number>(
   // A zero or a negative number falls off the low end, so most blocks needn't be searched.
   if @is_positive_only and counts.below > 0 and choice.has_zero_or_less(cells) {
     fail NotPositive {}
-  }
-
-  counts
-}
-
-fn total(parts: [Counts?]) -> Counts {
-  claim is_total(result, parts)
-
-  var counts = Counts {}
-  for part in parts {
-    counts = counts.plus(part else panic("a part that isn't painted fails"))
   }
 
   counts

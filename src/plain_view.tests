@@ -1,6 +1,6 @@
 // What a view has to show, by plain loops that share no code with it.
 
-import ./vector_paint { Counts }
+import ./counts { Counts }
 import ./scale { Scale }
 import ./tally { Summary }
 

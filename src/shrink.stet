@@ -5,13 +5,11 @@
 part proofs/shrink
 
 import parallel
-import ./area_counts {
-  a_count_adds_across, are_counts_of, counts_add_across, counts_add_down, is_sum,
-}
+import ./area_counts { a_count_adds_across, are_counts_of, counts_add_across, counts_add_down }
 import ./axis { Axis, Span }
 import ./blocks { block_size }
+import ./counts { Counts, is_sum, total }
 import ./grid { Area, Grid, area_of }
-import ./vector_paint { Counts }
 import ./scale { Scale }
 import ./tally { Summary, is_summary_of, is_tally_of, tallies_add_up }
 import ./tile { Tallied, are_edges, is_tallied, max_width }
@@ -220,12 +218,4 @@ fn joined(first: Tallied, second: Tallied) -> Tallied {
     pixels: List.filled_by(first.pixels.size, x => first.pixels[x].plus(second.pixels[x])),
     counts: first.counts.plus(second.counts),
   }
-}
-
-fn total(parts: [Counts]) -> Counts {
-  claim is_total(result, parts)
-
-  var counts = Counts {}
-  for part in parts { counts = counts.plus(part) }
-  counts
 }

@@ -9,8 +9,8 @@ import cpu/simd512
 import ./area_counts { are_counts_of, counts_add_across, counts_add_down, nothing_has_no_counts }
 import ./axis { Span }
 import ./blocks { prefetch_distance }
+import ./counts { Counts, is_counted }
 import ./grid { Area, Grid, area_of }
-import ./vector_paint { Counts, is_counted }
 import ./scale { Scale }
 import ./tally { Tally, is_tally_of }
 

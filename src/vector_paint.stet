@@ -7,15 +7,13 @@ part proofs/vector_paint
 import cpu/simd
 import cpu/simd512
 import ./blocks { block_size, interleaved, prefetch_distance, step_of }
+import ./counts { Counts, is_counted }
 import ./legend { Legend, color_for }
 import ./palette { Code, Palette, above_code, below_code, missing_code, pixel_of }
 import ./ramp
 import ./ruler { Even, Head, Logarithmic, Ruler }
 import ./scale { Scale }
 import ./sparse { Block, is_alike, is_block_of, is_rising }
-
-// How many cells fell off the low end, fell off the high end, and held NaN.
-pub data Counts { below: Int = 0, above: Int = 0, missing: Int = 0 }
 
 // Whether each cell's four bytes hold the color that the legend gives its value.
 pub spec fn is_painted<N: Number>(
@@ -27,13 +25,6 @@ pub spec fn is_painted<N: Number>(
   rgba.size == cells.size * 4 and every i in 0..cells.size {
     pixel_at(rgba, i) == pixel_for(F64(cells[i]), measure, palette)
   }
-}
-
-// Whether the counts are exactly those of these cells.
-pub spec fn is_counted<N: Number>(counts: Counts, cells: [N], low: F64, high: F64) -> Bool {
-  counts.below == cells.count(cell => F64(cell) < low)
-    and counts.above == cells.count(cell => F64(cell) > high)
-    and counts.missing == cells.count(cell => F64(cell).is_nan())
 }
 
 pub spec fn pixel_at(rgba: [u8], i: Int) -> u32 {
@@ -90,18 +81,6 @@ fn plain_paint<N: Number>(cells: [N], scale: Scale, palette: Palette, edit rgba:
     above: cells.count(cell => F64(cell) > scale.high),
     missing: cells.count(cell => F64(cell).is_nan()),
   }
-}
-
-pub fn Counts.plus(self, other: Counts) -> Counts {
-  Counts {
-    below: @below + other.below,
-    above: @above + other.above,
-    missing: @missing + other.missing,
-  }
-}
-
-fn Counts.times(self, factor: Size) -> Counts {
-  Counts { below: @below * factor, above: @above * factor, missing: @missing * factor }
 }
 
 // Like `paint`, for at most one block.

@@ -3,10 +3,11 @@
 import parallel
 import ./area_counts { are_counts_of }
 import ./axis { Axis, Span, max_pixels }
+import ./counts { Counts }
 import ./grid { Area, Grid, area_of }
 import ./parallel_paint
 import ./legend { Legend }
-import ./vector_paint { Counts, painted_cells_match_the_legend }
+import ./vector_paint { painted_cells_match_the_legend }
 import ./palette { Palette }
 import ./picture { Picture }
 import ./scale { Scale }

@@ -11,26 +11,22 @@ spec fn shows<N: Number>(rgba: [u8], counts: Counts, cells: [N], job: Job) -> Bo
     and (not job.is_positive_only or every cell in cells { not F64(cell) <= 0.0 })
 }
 
-// Whether each part that has its counts is painted.
+spec fn gives_up<N: Number>(cells: [N], job: Job) -> Bool {
+  job.is_positive_only and any cell in cells { F64(cell) <= 0.0 }
+}
+
+// Whether each part is painted and has its counts, unless the job gives up on it.
 spec fn shows_parts<N: Number>(
   rgba: [u8],
-  parts: [Counts?],
+  parts: [Counts],
   cells: [N],
   size: Int,
   job: Job,
 ) -> Bool {
   every i in 0..parts.size {
-    if parts[i] is some(counts) {
-      shows(part_of(rgba, i, size * 4), counts, part_of(cells, i, size), job)
-    }
+    gives_up(part_of(cells, i, size), job)
+      or shows(part_of(rgba, i, size * 4), parts[i], part_of(cells, i, size), job)
   }
-}
-
-spec fn is_total(counts: Counts, parts: [Counts?]) -> Bool {
-  not parts.has(none)
-    and counts.below == parts.sum(part => part?.below else 0)
-    and counts.above == parts.sum(part => part?.above else 0)
-    and counts.missing == parts.sum(part => part?.missing else 0)
 }
 
 // Whether the index, if there is one, has a block with this number for these cells.
@@ -56,26 +52,25 @@ proof fn a_band_has_its_blocks<N: Number>(
 
 proof fn parts_make_the_whole<N: Number>(
   rgba: [u8],
-  parts: [Counts?],
+  parts: [Counts],
   cells: [N],
   size: Int,
   job: Job,
 ) {
   require size >= 1, rgba.size == cells.size * 4, parts.size == cells.size.ceil_div(size)
   require shows_parts(rgba, parts, cells, size, job)
+  require every i in 0..parts.size { not gives_up(part_of(cells, i, size), job) }
 
   claim every counts: Counts {
     if is_total(counts, parts) { shows(rgba, counts, cells, job) }
   }
 
-  if not parts.has(none) {
-    first_parts_add_up(rgba, parts, parts.size, cells, size, job)
-  }
+  first_parts_add_up(rgba, parts, parts.size, cells, size, job)
 }
 
 proof fn first_parts_add_up<N: Number>(
   rgba: [u8],
-  parts: [Counts?],
+  parts: [Counts],
   count: Int,
   cells: [N],
   size: Int,
@@ -84,8 +79,9 @@ proof fn first_parts_add_up<N: Number>(
   spec end = min(count * size, cells.size)
   spec done = parts[..count]
 
-  require size >= 1, rgba.size == cells.size * 4, 0 <= count <= parts.size, not parts.has(none)
+  require size >= 1, rgba.size == cells.size * 4, 0 <= count <= parts.size
   require shows_parts(rgba, parts, cells, size, job)
+  require every i in 0..parts.size { not gives_up(part_of(cells, i, size), job) }
 
   decreases count
 
@@ -93,20 +89,18 @@ proof fn first_parts_add_up<N: Number>(
     pixel_at(rgba, i) == pixel_for(F64(cells[i]), job.measure, job.palette)
   }
 
-  claim done.sum(part => part?.below else 0)
-    == cells[..end].count(cell => F64(cell) < job.measure.low)
-  claim done.sum(part => part?.above else 0)
-    == cells[..end].count(cell => F64(cell) > job.measure.high)
-  claim done.sum(part => part?.missing else 0) == cells[..end].count(cell => F64(cell).is_nan())
+  claim done.sum(part => part.below) == cells[..end].count(cell => F64(cell) < job.measure.low)
+  claim done.sum(part => part.above) == cells[..end].count(cell => F64(cell) > job.measure.high)
+  claim done.sum(part => part.missing) == cells[..end].count(cell => F64(cell).is_nan())
   claim not job.is_positive_only or every i in 0..end { not F64(cells[i]) <= 0.0 }
 
   last = count - 1
-  if last >= 0 and parts[last] is some(counts) {
+  if last >= 0 {
     start = min(last * size, cells.size)
     first_parts_add_up(rgba, parts, last, cells, size, job)
     prove identical(part_of(cells, last, size), cells[start..end])
     prove part_of(rgba, last, size * 4) == rgba[start * 4..end * 4]
-    unfold shows(part_of(rgba, last, size * 4), counts, part_of(cells, last, size), job)
+    unfold shows(part_of(rgba, last, size * 4), parts[last], part_of(cells, last, size), job)
     prove every i in start..end {
       pixel_at(rgba, i) == pixel_at(rgba[start * 4..end * 4], i - start)
     }

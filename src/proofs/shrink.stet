@@ -72,12 +72,6 @@ proof fn values_are_in_order<N: Number>(
   }
 }
 
-spec fn is_total(counts: Counts, parts: [Counts]) -> Bool {
-  counts.below == parts.sum(part => part.below)
-    and counts.above == parts.sum(part => part.above)
-    and counts.missing == parts.sum(part => part.missing)
-}
-
 // Whether the parts' counts add up to an area's.
 spec fn add_up_to<N: Number>(parts: [Counts], grid: Grid<N>, area: Area, scale: Scale) -> Bool {
   parts.sum(part => part.below) == grid.count(area, value => value < scale.low)
