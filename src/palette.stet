@@ -1,9 +1,11 @@
 // A caller's colors, and three others that mark the cells which have no place among them.
 
 import colors { Color }
+import ./looks { Look, look_of }
+import ./pixel_table { PixelTable }
 import ./ramp { Ramp }
 
-// Colors that are this far apart in Oklab, where black to white is 1, differ at a glance.
+// Colors that are this far apart in Oklab differ at a glance.
 const clear_distance = 0.15
 
 // A picked mark has to be seen on a page of either color.
@@ -43,16 +45,6 @@ pub BadMark is Shown {
   }
 }
 
-// A cell's code is its level in the ramp, or else one of the three below. A clamp turns NaN into
-// its lowest value, so `missing_code` has to be the lowest.
-pub type Code = i32 where missing_code <= it <= ramp.max_level
-
-pub const below_code = -1
-pub const above_code = -2
-pub const missing_code = -3
-
-const code_count = ramp.max_level - missing_code + 1
-
 pub type Palette {
   internal readonly ramp: Ramp,
   // The color of a cell that holds NaN.
@@ -60,24 +52,13 @@ pub type Palette {
   // The colors of the cells that fall off the low end and the high end of a scale.
   pub readonly below: Color,
   pub readonly above: Color,
-  // Each code's pixel, from `missing_code` up, with red in its lowest byte. A short ramp's last
-  // color fills the rest, since vector code is quicker to clamp to a constant.
-  internal readonly pixels: List<u32>,
-} where pixels.size == code_count
+  internal readonly table: PixelTable,
+}
   claim @missing != @below and @missing != @above
   claim every level in 0..=@ramp.top() {
     @ramp.shade(level) != @missing and @ramp.shade(level) != @below and @ramp.shade(level) != @above
   }
-  claim @pixel(missing_code) == pixel_of(@missing)
-  claim @pixel(below_code) == pixel_of(@below) and @pixel(above_code) == pixel_of(@above)
-  claim every level in 0..=ramp.max_level {
-    @pixel(level) == pixel_of(@ramp.shade(min(level, @ramp.top())))
-  }
-
-internal spec fn Palette.pixel(self, code: Int) -> u32 { @pixels.get(code - missing_code) else 0 }
-
-// A color's four bytes in a picture, read as a little-endian number.
-pub spec fn pixel_of(color: Color) -> u32 { color.rgba.swap_bytes() }
+  claim @table.is_for(@ramp, @missing, @below, @above)
 
 // Makes a palette of 1 to 16 colors, from the lowest value's to the highest's. Missing cells are
 // gray if that stands out from them, and each end's mark resembles that end as far as it safely
@@ -168,42 +149,28 @@ fn palette_from(
   for reserved in [white, black, named_missing, named_below, named_above] {
     color = reserved else continue
     taken.push(color)
-    add_looks(edit seen, color)
+    looks.add_looks(edit seen, color)
   }
 
   missing = named_missing else pick_mark(colors.rgb(153, 153, 153), edit taken, edit seen)
   below = named_below else pick_mark(shades.shade(0), edit taken, edit seen)
   above = named_above else pick_mark(shades.shade(shades.top()), edit taken, edit seen)
-  pixels = List.filled_by(code_count, i => {
-    color = match i + missing_code {
-      palette.missing_code => missing
-      palette.above_code => above
-      palette.below_code => below
-      else => shades.shade(min(i + missing_code, shades.top()))
-    }
-
-    color.rgba.swap_bytes()
-  })
-
-  Palette { ramp: shades, missing, below, above, pixels }
+  Palette {
+    ramp: shades,
+    missing,
+    below,
+    above,
+    table: PixelTable.new(shades, missing, below, above),
+  }
 }
 
 // Returns the ways that a ramp's shades can look.
 fn looks_of(shades: Ramp) -> List<Look> {
-  var looks = List<Look>()
+  var found = List<Look>()
 
   // Neighboring shades look alike, so every eighth one is enough to judge what stands out.
-  for level in 0..=shades.top() by 8 { add_looks(edit looks, shades.shade(level)) }
-  looks
-}
-
-// A translucent color takes on some of the page's, so it's also judged on a white page and on a
-// black one.
-fn add_looks(edit looks: List<Look>, color: Color) {
-  looks.push(look_of(color))
-  if color.alpha() < 255 {
-    looks.extend([look_of(over_gray(color, 255)), look_of(over_gray(color, 0))])
-  }
+  for level in 0..=shades.top() by 8 { looks.add_looks(edit found, shades.shade(level)) }
+  found
 }
 
 // Returns the free color that's most like `wish`, among those that stand out from all that's seen.
@@ -229,27 +196,4 @@ fn pick_mark(wish: Color, edit taken: List<Color>, edit seen: List<Look>) -> Col
   }
 
   panic("a ramp and its marks can't use up the candidates for marks")
-}
-
-// Returns what shows where a color is laid over a gray page, from 0 for black to 255 for white.
-fn over_gray(color: Color, page: u8) -> Color {
-  alpha = Int(color.alpha())
-  channels = [color.red(), color.green(), color.blue()].map(channel => {
-    u8((channel * alpha + page * (255 - alpha) + 127) / 255)
-  })
-
-  colors.rgb(channels[0], channels[1], channels[2])
-}
-
-// A color's place in Oklab, where distance follows what the eye sees. It leaves out alpha.
-data Look { lightness: F64, a: F64, b: F64 }
-
-fn look_of(color: Color) -> Look {
-  (lightness, a, b) = color.to_oklab()
-  Look { lightness, a, b }
-}
-
-fn Look.distance(self, other: Look) -> F64 {
-  (lightness, a, b) = (@lightness - other.lightness, @a - other.a, @b - other.b)
-  (lightness * lightness + a * a + b * b).sqrt()
 }

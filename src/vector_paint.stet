@@ -9,7 +9,8 @@ import cpu/simd512
 import ./blocks { block_size, interleaved, prefetch_distance, step_of }
 import ./counts { Counts, is_counted }
 import ./legend { Legend, color_for }
-import ./palette { Code, Palette, above_code, below_code, missing_code, pixel_of }
+import ./palette { Palette }
+import ./pixel_table { Code, above_code, below_code, missing_code, pixel_of }
 import ./ramp
 import ./ruler { Even, Head, Logarithmic, Ruler }
 import ./scale { Scale }
@@ -231,13 +232,13 @@ inline fn paint_by<N: Number>(
   spec mark_codes = cells.map(cell => mark_code_of(F64(cell), _measure))
 
   prove every i in 0..cells.size {
-    palette.pixel(code_of(F64(cells[i]))) == pixel_for(F64(cells[i]), _measure, palette)
+    palette.table.pixel(code_of(F64(cells[i]))) == pixel_for(F64(cells[i]), _measure, palette)
       and min(code_of(F64(cells[i])), 0) == mark_codes[i]
   } by {
     code_picks_the_legends_color(code_of(F64(cells[i])), F64(cells[i]), _measure, palette)
   }
 
-  pixels = palette.pixels[..]
+  pixels = palette.table.pixels[..]
   var below = [u32(0); lanes], above = [u32(0); lanes], missing = [u32(0); lanes]
   rows = cells.size / lanes
   for step in 0..rows {

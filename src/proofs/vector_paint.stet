@@ -5,7 +5,7 @@ part of vector_paint
 proof fn code_picks_the_legends_color(code: Code, value: F64, measure: Ruler, palette: Palette) {
   require measure.top == palette.ramp.top(), is_code_for(code, value, measure)
 
-  claim palette.pixel(code) == pixel_for(value, measure, palette)
+  claim palette.table.pixel(code) == pixel_for(value, measure, palette)
   claim min(code, 0) == mark_code_of(value, measure)
 }
 
