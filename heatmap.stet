@@ -5,23 +5,24 @@
 pub module
 
 import ./src/area_counts { are_counts_of }
+import ./src/choice
 import ./src/counts
 import ./src/grid { Grid }
-import ./src/choice
-import ./src/parallel_paint
 import ./src/legend
 import ./src/legend_picture
-import ./src/vector_paint
+import ./src/named_marks
 import ./src/palette
+import ./src/parallel_paint
 import ./src/picture
 import ./src/scale
 import ./src/tally { is_summary_of }
+import ./src/vector_paint
 import ./src/view as viewing { area_in }
 
 pub type Palette = palette.Palette
 pub type BadPalette = palette.BadPalette
-pub type Mark = palette.Mark
-pub type BadMark = palette.BadMark
+pub type Mark = named_marks.Mark
+pub type BadMark = named_marks.BadMark
 pub type Scale = scale.Scale
 pub type Kind = scale.Kind
 pub type BadRange = scale.BadRange

@@ -11,9 +11,18 @@ pub fn look_of(color: Color) -> Look {
   Look { lightness, a, b }
 }
 
-pub fn Look.distance(self, other: Look) -> F64 {
+pub fn Look.distance(self, other: Look) -> F64 { @squared_distance(other).sqrt() }
+
+// With no others, this is infinite.
+pub fn Look.distance_to_nearest(self, others: [Look]) -> F64 {
+  var least = F64.infinity()
+  for other in others { least = min(least, @squared_distance(other)) }
+  least.sqrt()
+}
+
+fn Look.squared_distance(self, other: Look) -> F64 {
   (lightness, a, b) = (@lightness - other.lightness, @a - other.a, @b - other.b)
-  (lightness * lightness + a * a + b * b).sqrt()
+  lightness * lightness + a * a + b * b
 }
 
 // Adds each way that a color can look. A translucent one takes on some of the page's color, so it's

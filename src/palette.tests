@@ -1,4 +1,7 @@
 import random
+import ./looks { Look, look_of }
+import ./named_marks { Mark }
+import ./picked_marks { candidates }
 import ./samples
 
 fn expect_free_marks(palette: Palette) {

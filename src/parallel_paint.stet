@@ -5,13 +5,13 @@ part proofs/parallel_paint
 import parallel
 import ./blocks { block_size, part_of }
 import ./choice { Candidates }
-import ./vector_paint { is_painted, pixel_at, pixel_for }
 import ./counts { Counts, is_counted, is_total, total }
 import ./palette { Palette }
 import ./ruler { Ruler }
 import ./sample
 import ./scale { Scale }
 import ./sparse { Index, is_block_of, is_index_of }
+import ./vector_paint { is_painted, pixel_at, pixel_for }
 
 // The system clears a new picture's memory 2 MB at a time, as it's first written, and threads that
 // write to the same page repeat that work. So each thread starts on a band of several pages, and

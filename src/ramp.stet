@@ -50,6 +50,16 @@ pub fn Ramp.shade(self, level: Level) -> Color {
   colors.rgb(red, green, blue).with_alpha(mix(from.alpha(), to.alpha(), weight))
 }
 
+pub fn Ramp.has_shade(self, color: Color) -> Bool {
+  claim result == any level in 0..=@top() { @shade(level) == color }
+
+  for level in 0..=@top() {
+    if @shade(level) == color { return true }
+  }
+
+  false
+}
+
 // Returns the byte nearest to `weight` 256ths of the way from `from` to `to`.
 fn mix(from: u8, to: u8, weight: u8) -> u8 {
   claim min(from, to) <= result <= max(from, to)

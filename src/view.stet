@@ -5,14 +5,14 @@ import ./area_counts { are_counts_of }
 import ./axis { Axis, Span, max_pixels }
 import ./counts { Counts }
 import ./grid { Area, Grid, area_of }
-import ./parallel_paint
 import ./legend { Legend }
-import ./vector_paint { painted_cells_match_the_legend }
 import ./palette { Palette }
+import ./parallel_paint
 import ./picture { Picture }
 import ./scale { Scale }
 import ./shrink { area_under }
 import ./tally { Summary, is_summary_of }
+import ./vector_paint { painted_cells_match_the_legend }
 
 // A rectangle of a grid's cells. Columns and rows count from 0.
 pub data Window { left: Int, top: Int, width: Int, height: Int }
