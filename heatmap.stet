@@ -14,6 +14,7 @@ import ./src/named_marks
 import ./src/palette
 import ./src/parallel_paint
 import ./src/picture
+import ./src/pixels
 import ./src/scale
 import ./src/tally { is_summary_of }
 import ./src/vector_paint
@@ -88,7 +89,7 @@ pub fn colorize<N: Number>(
   }
 
   key = Legend.new(painted.scale, palette)
-  proof vector_paint.painted_cells_match_the_legend(painted.rgba, cells, key)
+  proof pixels.painted_cells_match_the_legend(painted.rgba, cells, key)
   drawn = Picture { width, height, rgba: take painted.rgba }
   proof picture.pixels_are_in_order(drawn)
   Heatmap { picture: drawn, legend: key, counts: painted.counts }
@@ -218,7 +219,7 @@ pub fn paint<N: Number>(cells: [N], scale: Scale, palette: Palette, edit rgba: [
 
   counts = vector_paint.paint(cells, scale, palette, edit rgba)
   proof if Legend.new(scale, palette) returns key {
-    vector_paint.painted_cells_match_the_legend(rgba, cells, key)
+    pixels.painted_cells_match_the_legend(rgba, cells, key)
   }
 
   counts

@@ -7,11 +7,13 @@ import ./blocks { block_size, part_of }
 import ./choice { Candidates }
 import ./counts { Counts, is_counted, is_total, total }
 import ./palette { Palette }
+import ./pixels { is_painted, pixel_at, pixel_for }
 import ./ruler { Ruler }
 import ./sample
 import ./scale { Scale }
 import ./sparse { Index, is_block_of, is_index_of }
-import ./vector_paint { is_painted, pixel_at, pixel_for }
+import ./sparse_paint
+import ./vector_paint
 
 // The system clears a new picture's memory 2 MB at a time, as it's first written, and threads that
 // write to the same page repeat that work. So each thread starts on a band of several pages, and
@@ -192,7 +194,7 @@ fn Job.paint_block<N: Number>(
   claim fails == gives_up(cells, self)
 
   counts = if index is some(found) and found.blocks[number].is_complete {
-    vector_paint.paint_sparse_block(
+    sparse_paint.paint_sparse_block(
       cells,
       found.blocks[number],
       found.common,

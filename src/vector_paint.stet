@@ -8,46 +8,16 @@ import cpu/simd
 import cpu/simd512
 import ./blocks { block_size, interleaved, prefetch_distance, step_of }
 import ./counts { Counts, is_counted }
-import ./legend { Legend, color_for }
+import ./legend { Legend }
 import ./palette { Palette }
-import ./pixel_table { Code, above_code, below_code, missing_code, pixel_of }
+import ./pixel_table { Code, above_code, below_code, missing_code }
+import ./pixels { is_painted, pixel_at, pixel_for, set_pixel }
 import ./ramp
 import ./ruler { Even, Head, Logarithmic, Ruler }
 import ./scale { Scale }
-import ./sparse { Block, is_alike, is_block_of, is_rising }
-
-// Whether each cell's four bytes hold the color that the legend gives its value.
-pub spec fn is_painted<N: Number>(
-  rgba: [u8],
-  cells: [N],
-  measure: Ruler,
-  palette: Palette,
-) -> Bool {
-  rgba.size == cells.size * 4 and every i in 0..cells.size {
-    pixel_at(rgba, i) == pixel_for(F64(cells[i]), measure, palette)
-  }
-}
-
-pub spec fn pixel_at(rgba: [u8], i: Int) -> u32 {
-  if 0 <= i < rgba.size / 4 { rgba.load_le32(i * 4) } else { 0 }
-}
-
-pub spec fn pixel_for(value: F64, measure: Ruler, palette: Palette) -> u32 {
-  opaque
-
-  pixel_of(color_for(value, measure, palette))
-}
-
-pub proof fn painted_cells_match_the_legend<N: Number>(rgba: [u8], cells: [N], key: Legend) {
-  require is_painted(rgba, cells, Ruler.new(key.scale, key.palette.ramp.top()), key.palette)
-
-  claim every i, cell in cells { rgba.load_be32(i * 4) == key.color_of(F64(cell)).rgba } by {
-    pixel_matches_the_legend(rgba, i, F64(cell), key)
-  }
-}
 
 // The number of cells that are colored at once.
-const lanes = 32
+pub const lanes = 32
 
 // Writes each cell's color to four bytes of `rgba`.
 pub fn paint<N: Number>(cells: [N], scale: Scale, palette: Palette, edit rgba: [u8]) -> Counts {
@@ -114,103 +84,6 @@ pub simd fn paint_block<N: Number>(
         log_code(value, ruler.head_of(value), measure, log)
       })
     }
-  }
-}
-
-// Like `paint_block`, for a block whose cells all hold `common`, but for those that are listed. It
-// doesn't read `cells`.
-pub fn paint_sparse_block<N: Number>(
-  cells: [N],
-  block: Block<N>,
-  common: F64,
-  measure: Ruler,
-  palette: Palette,
-  edit rgba: [u8],
-) -> Counts {
-  require rgba.size == cells.size * 4, block.cells.size <= min(cells.size, block_size)
-  proved require measure.top == palette.ramp.top()
-  proved require block.is_complete, is_block_of(block, cells, common)
-
-  claim is_painted(rgba, cells, measure, palette)
-  claim is_counted(result, cells, measure.low, measure.high)
-
-  proof unfold is_block_of(block, cells, common)
-
-  var pixel = [u8(0); 4]
-  one = paint_block([common], measure, palette, edit pixel)
-  fill(edit rgba, pixel.load_le32(0))
-  prove every at in 0..cells.size {
-    block.offsets.has(at) or pixel_at(rgba, at) == pixel_for(F64(cells[at]), measure, palette)
-  } by {
-    alike_values_share_a_pixel(F64(cells[at]), common, measure, palette)
-  }
-
-  var pixels = List.filled(block.cells.size * 4, u8(0))
-  listed = paint_block(block.cells, measure, palette, edit pixels)
-  for i, offset in block.offsets {
-    invariant every at in 0..cells.size {
-      block.offsets[i..].has(at)
-        or pixel_at(rgba, at) == pixel_for(F64(cells[at]), measure, palette)
-    }
-
-    set_pixel(edit rgba, offset, pixels.load_le32(i * 4))
-  }
-
-  proof {
-    unlisted_cells_count_as_common(
-      cells,
-      block.offsets,
-      block.cells,
-      common,
-      value => value < measure.low,
-    )
-    unlisted_cells_count_as_common(
-      cells,
-      block.offsets,
-      block.cells,
-      common,
-      value => value > measure.high,
-    )
-    unlisted_cells_count_as_common(
-      cells,
-      block.offsets,
-      block.cells,
-      common,
-      value => value.is_nan(),
-    )
-  }
-
-  listed.plus(one.times(cells.size - block.cells.size))
-}
-
-simd fn fill(edit rgba: [u8], pixel: u32) {
-  claim every i in 0..rgba.size / 4 { pixel_at(rgba, i) == pixel }
-
-  simd512.enable()
-  rows = rgba.size / 4 / lanes
-  for step in 0..rows {
-    invariant every i in 0..rows * lanes {
-      if step_of(i / lanes, rows) < step { pixel_at(rgba, i) == pixel }
-    }
-
-    at = interleaved(step, rows) * lanes
-
-    // There's nothing to compute, so this gets through a row sooner, and has to ask further ahead.
-    for k in 0..lanes by 16 { rgba.prefetch((at + 2 * prefetch_distance + k) * 4) }
-    spec before = rgba
-    for k in 0..lanes {
-      invariant every i in 0..rgba.size / 4 {
-        pixel_at(rgba, i) == if at <= i < at + k { pixel } else { pixel_at(before, i) }
-      }
-
-      set_pixel(edit rgba, at + k, pixel)
-    }
-  }
-
-  for i in rows * lanes..rgba.size / 4 {
-    invariant every j in 0..i { pixel_at(rgba, j) == pixel }
-
-    set_pixel(edit rgba, i, pixel)
   }
 }
 
@@ -302,16 +175,6 @@ inline fn paint_by<N: Number>(
 
   proof mark_codes_count_the_cells(mark_codes, cells, _measure)
   counts
-}
-
-inline fn set_pixel(edit rgba: [u8], at: Int, pixel: u32) {
-  require 0 <= at, at * 4 + 4 <= rgba.size
-
-  claim every i in 0..rgba.size / 4 {
-    pixel_at(rgba, i) == if i == at { pixel } else { pixel_at(old rgba, i) }
-  }
-
-  rgba.store_le32(at * 4, pixel)
 }
 
 // Adds one to the count of each lane that has this code.

@@ -9,10 +9,10 @@ import ./legend { Legend }
 import ./palette { Palette }
 import ./parallel_paint
 import ./picture { Picture }
+import ./pixels { painted_cells_match_the_legend }
 import ./scale { Scale }
 import ./shrink { area_under }
 import ./tally { Summary, is_summary_of }
-import ./vector_paint { painted_cells_match_the_legend }
 
 // A rectangle of a grid's cells. Columns and rows count from 0.
 pub data Window { left: Int, top: Int, width: Int, height: Int }

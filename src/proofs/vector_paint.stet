@@ -9,16 +9,6 @@ proof fn code_picks_the_legends_color(code: Code, value: F64, measure: Ruler, pa
   claim min(code, 0) == mark_code_of(value, measure)
 }
 
-proof fn pixel_matches_the_legend(rgba: [u8], i: Int, value: F64, key: Legend) {
-  require 0 <= i < rgba.size / 4
-  require pixel_at(rgba, i)
-    == pixel_for(value, Ruler.new(key.scale, key.palette.ramp.top()), key.palette)
-
-  claim rgba.load_be32(i * 4) == key.color_of(value).rgba
-
-  prove pixel_at(rgba, i) == pixel_of(key.color_of(value))
-}
-
 // The code of a value that's off the scale, or else 0.
 spec fn mark_code_of(value: F64, measure: Ruler) -> Int {
   opaque
@@ -104,36 +94,5 @@ proof fn lanes_add_up_to_the_count(counts: [u32; lanes], mark_codes: [Int], code
   prove every n in 0..=rows {
     range_list(0, n).sum(row => count_if_read(mark_codes, code, rows, row))
       == mark_codes[..n * lanes].count_of(code)
-  }
-}
-
-proof fn alike_values_share_a_pixel(a: F64, b: F64, measure: Ruler, palette: Palette) {
-  claim if is_alike(a, b) {
-    pixel_for(a, measure, palette) == pixel_for(b, measure, palette)
-  }
-
-  if a == b { ruler.equal_values_share_a_place(measure, a, b) }
-}
-
-proof fn unlisted_cells_count_as_common<N: Number>(
-  cells: [N],
-  offsets: [Int],
-  listed: [N],
-  common: F64,
-  is_off: fn(F64) -> Bool,
-) {
-  require listed.size == offsets.size, is_rising(offsets)
-  require every j, at in offsets { 0 <= at < cells.size and identical(listed[j], cells[at]) }
-  require every at in 0..cells.size { offsets.has(at) or is_off(F64(cells[at])) == is_off(common) }
-  decreases cells.size
-
-  claim cells.count(cell => is_off(F64(cell)))
-    == listed.count(cell => is_off(F64(cell)))
-      + if is_off(common) { cells.size - listed.size } else { 0 }
-
-  if cells.size > 0 {
-    last = cells.size - 1
-    kept = offsets.size - Int(offsets.last() == last)
-    unlisted_cells_count_as_common(cells[..last], offsets[..kept], listed[..kept], common, is_off)
   }
 }
