@@ -10,7 +10,7 @@ import ./blocks { block_size, interleaved, prefetch_distance, step_of }
 import ./counts { Counts, is_counted }
 import ./legend { Legend }
 import ./palette { Palette }
-import ./pixel_table { Code, above_code, below_code, missing_code }
+import ./pixel_table { Code, PixelTable, above_code, below_code, missing_code }
 import ./pixels { is_painted, pixel_at, pixel_for, set_pixel }
 import ./ramp
 import ./ruler { Even, Head, Logarithmic, Ruler }
@@ -87,94 +87,160 @@ pub simd fn paint_block<N: Number>(
   }
 }
 
-// Only proofs read `_measure`. It's the ruler that `code_of` has to agree with.
+// Paints as many cells as it can in rows, and the rest singly. From here on, only proofs read the
+// ruler, which `code_of` has to agree with.
 inline fn paint_by<N: Number>(
+  cells: [N],
+  measure: Ruler,
+  palette: Palette,
+  edit rgba: [u8],
+  code_of: pure fn(F64) -> Code,
+) -> Counts {
+  require rgba.size == cells.size * 4, cells.size <= block_size
+  proved require measure.top == palette.ramp.top()
+  proved require every cell in cells { is_code_for(code_of(F64(cell)), F64(cell), measure) }
+
+  claim is_painted(rgba, cells, measure, palette)
+  claim is_counted(result, cells, measure.low, measure.high)
+
+  proof codes_pick_the_legends_colors(cells, measure, palette, code_of)
+  end = cells.size / lanes * lanes
+  in_rows = paint_rows(cells[..end], measure, palette, edit rgba[..end * 4], code_of)
+  left_over = paint_singly(cells[end..], measure, palette, edit rgba[end * 4..], code_of)
+  in_rows.plus(left_over)
+}
+
+// Like `paint_by`, for cells that make whole rows of `lanes`.
+inline fn paint_rows<N: Number>(
   cells: [N],
   _measure: Ruler,
   palette: Palette,
   edit rgba: [u8],
   code_of: pure fn(F64) -> Code,
 ) -> Counts {
-  require rgba.size == cells.size * 4, cells.size <= block_size
-  proved require _measure.top == palette.ramp.top()
-  proved require every cell in cells { is_code_for(code_of(F64(cell)), F64(cell), _measure) }
+  require rgba.size == cells.size * 4, cells.size <= block_size, cells.size % lanes == 0
+  proved require are_codes_for(cells, _measure, palette, code_of)
 
   claim is_painted(rgba, cells, _measure, palette)
   claim is_counted(result, cells, _measure.low, _measure.high)
 
   spec mark_codes = cells.map(cell => mark_code_of(F64(cell), _measure))
 
-  prove every i in 0..cells.size {
-    palette.table.pixel(code_of(F64(cells[i]))) == pixel_for(F64(cells[i]), _measure, palette)
-      and min(code_of(F64(cells[i])), 0) == mark_codes[i]
-  } by {
-    code_picks_the_legends_color(code_of(F64(cells[i])), F64(cells[i]), _measure, palette)
-  }
-
-  pixels = palette.table.pixels[..]
-  var below = [u32(0); lanes], above = [u32(0); lanes], missing = [u32(0); lanes]
+  var by_lane = LaneCounts {}
   rows = cells.size / lanes
   for step in 0..rows {
-    invariant every i in 0..rows * lanes {
+    invariant every i in 0..cells.size {
       if step_of(i / lanes, rows) < step {
         pixel_at(rgba, i) == pixel_for(F64(cells[i]), _measure, palette)
       }
     }
 
-    invariant has_counted(below, mark_codes, below_code, step)
-    invariant has_counted(above, mark_codes, above_code, step)
-    invariant has_counted(missing, mark_codes, missing_code, step)
+    invariant by_lane.has_counted(mark_codes, step)
 
     at = interleaved(step, rows) * lanes
     for k in 0..lanes by 8 { cells.prefetch(at + prefetch_distance + k) }
     for k in 0..lanes by 16 { rgba.prefetch((at + prefetch_distance + k) * 4) }
 
-    var values = [0.0; lanes], codes = [Code(0); lanes], row = [u32(0); lanes]
-    for k in 0..lanes { values[k] = F64(cells[at + k]) }
-    for k in 0..lanes { codes[k] = code_of(values[k]) }
-    for k in 0..lanes { row[k] = pixels[codes[k] - missing_code] }
-    prove every k in 0..lanes { codes[k] == code_of(F64(cells[at + k])) }
-    prove every k in 0..lanes { row[k] == pixel_for(F64(cells[at + k]), _measure, palette) }
-    spec before = rgba
-    for k in 0..lanes {
-      invariant every i in 0..cells.size {
-        pixel_at(rgba, i) == if at <= i < at + k { row[i - at] } else { pixel_at(before, i) }
-      }
-
-      set_pixel(edit rgba, at + k, row[k])
-    }
-
-    count_in_lanes(edit below, codes, below_code)
-    count_in_lanes(edit above, codes, above_code)
-    count_in_lanes(edit missing, codes, missing_code)
+    codes = codes_of_row(cells, at, code_of)
+    write_row(edit rgba, at, codes, palette.table)
+    by_lane.add(codes)
     proof a_step_adds_its_row(mark_codes, codes, step)
   }
 
-  proof {
-    lanes_add_up_to_the_count(below, mark_codes, below_code)
-    lanes_add_up_to_the_count(above, mark_codes, above_code)
-    lanes_add_up_to_the_count(missing, mark_codes, missing_code)
-  }
+  proof lanes_count_the_cells(by_lane, mark_codes, cells, _measure)
+  by_lane.total()
+}
 
-  var counts = Counts { below: total(below), above: total(above), missing: total(missing) }
-  for i in rows * lanes..cells.size {
+// Like `paint_by`, a cell at a time.
+inline fn paint_singly<N: Number>(
+  cells: [N],
+  _measure: Ruler,
+  palette: Palette,
+  edit rgba: [u8],
+  code_of: pure fn(F64) -> Code,
+) -> Counts {
+  require rgba.size == cells.size * 4
+  proved require are_codes_for(cells, _measure, palette, code_of)
+
+  claim is_painted(rgba, cells, _measure, palette)
+  claim is_counted(result, cells, _measure.low, _measure.high)
+
+  var counts = Counts {}
+  for i, cell in cells {
     invariant every j in 0..i {
       pixel_at(rgba, j) == pixel_for(F64(cells[j]), _measure, palette)
     }
 
-    invariant counts.below == mark_codes[..i].count_of(below_code)
-    invariant counts.above == mark_codes[..i].count_of(above_code)
-    invariant counts.missing == mark_codes[..i].count_of(missing_code)
+    invariant is_counted(counts, cells[..i], _measure.low, _measure.high)
 
-    code = code_of(F64(cells[i]))
-    set_pixel(edit rgba, i, pixels[code - missing_code])
+    code = code_of(F64(cell))
+    proof unfold mark_code_of(F64(cell), _measure)
+    set_pixel(edit rgba, i, palette.table.pixels[code - missing_code])
     counts.below += Int(code == below_code)
     counts.above += Int(code == above_code)
     counts.missing += Int(code == missing_code)
   }
 
-  proof mark_codes_count_the_cells(mark_codes, cells, _measure)
   counts
+}
+
+// Returns the codes of the row that starts at this cell.
+inline fn codes_of_row<N: Number>(
+  cells: [N],
+  at: Size,
+  code_of: pure fn(F64) -> Code,
+) -> [Code; lanes] {
+  require at + lanes <= cells.size
+
+  claim every k in 0..lanes { result[k] == code_of(F64(cells[at + k])) }
+
+  var values = [0.0; lanes], codes = [Code(0); lanes]
+  for k in 0..lanes { values[k] = F64(cells[at + k]) }
+  for k in 0..lanes { codes[k] = code_of(values[k]) }
+  codes
+}
+
+// Looks up each code's pixel, and writes them to the row that starts at this pixel.
+inline fn write_row(edit rgba: [u8], at: Size, codes: [Code; lanes], table: PixelTable) {
+  require (at + lanes) * 4 <= rgba.size
+
+  claim every i in 0..rgba.size / 4 {
+    pixel_at(rgba, i)
+      == if at <= i < at + lanes { table.pixel(codes[i - at]) } else { pixel_at(old rgba, i) }
+  }
+
+  var row = [u32(0); lanes]
+  for k in 0..lanes { row[k] = table.pixels[codes[k] - missing_code] }
+  for k in 0..lanes {
+    invariant every i in 0..rgba.size / 4 {
+      pixel_at(rgba, i) == if at <= i < at + k { row[i - at] } else { pixel_at(old rgba, i) }
+    }
+
+    set_pixel(edit rgba, at + k, row[k])
+  }
+}
+
+// Each lane keeps its own counts, so that they stay in vectors until the end of a block.
+type LaneCounts {
+  below: [u32; lanes] = [0; lanes],
+  above: [u32; lanes] = [0; lanes],
+  missing: [u32; lanes] = [0; lanes],
+}
+
+inline fn LaneCounts.add(edit self, codes: [Code; lanes]) {
+  proved require max(max(@below.sum(), @above.sum()), @missing.sum()) <= block_size
+
+  count_in_lanes(edit @below, codes, below_code)
+  count_in_lanes(edit @above, codes, above_code)
+  count_in_lanes(edit @missing, codes, missing_code)
+}
+
+inline fn LaneCounts.total(self) -> Counts {
+  Counts {
+    below: sum_of_lanes(@below),
+    above: sum_of_lanes(@above),
+    missing: sum_of_lanes(@missing),
+  }
 }
 
 // Adds one to the count of each lane that has this code.
@@ -191,7 +257,7 @@ inline fn count_in_lanes(edit counts: [u32; lanes], codes: [Code; lanes], code: 
   }
 }
 
-inline fn total(counts: [u32; lanes]) -> Int {
+inline fn sum_of_lanes(counts: [u32; lanes]) -> Int {
   claim result == counts.sum()
 
   var sum = 0

@@ -2,6 +2,38 @@
 
 part of vector_paint
 
+// Whether each cell's code picks the legend's color for it, and says which mark it has, if any.
+spec fn are_codes_for<N: Number>(
+  cells: [N],
+  measure: Ruler,
+  palette: Palette,
+  code_of: pure fn(F64) -> Code,
+) -> Bool {
+  every cell in cells {
+    palette.table.pixel(code_of(F64(cell))) == pixel_for(F64(cell), measure, palette)
+      and min(code_of(F64(cell)), 0) == mark_code_of(F64(cell), measure)
+  }
+}
+
+proof fn codes_pick_the_legends_colors<N: Number>(
+  cells: [N],
+  measure: Ruler,
+  palette: Palette,
+  code_of: pure fn(F64) -> Code,
+) {
+  require measure.top == palette.ramp.top()
+  require every cell in cells { is_code_for(code_of(F64(cell)), F64(cell), measure) }
+
+  claim are_codes_for(cells, measure, palette, code_of)
+
+  prove every cell in cells {
+    palette.table.pixel(code_of(F64(cell))) == pixel_for(F64(cell), measure, palette)
+      and min(code_of(F64(cell)), 0) == mark_code_of(F64(cell), measure)
+  } by {
+    code_picks_the_legends_color(code_of(F64(cell)), F64(cell), measure, palette)
+  }
+}
+
 proof fn code_picks_the_legends_color(code: Code, value: F64, measure: Ruler, palette: Palette) {
   require measure.top == palette.ramp.top(), is_code_for(code, value, measure)
 
@@ -32,7 +64,13 @@ proof fn mark_codes_count_the_cells<N: Number>(mark_codes: [Int], cells: [N], me
   }
 }
 
-// Whether the lanes have counted a mark's code in just the rows that the first `steps` steps read.
+// Whether the lanes have counted each mark in just the rows that the first `steps` steps read.
+spec fn LaneCounts.has_counted(self, mark_codes: [Int], steps: Int) -> Bool {
+  has_counted(@below, mark_codes, below_code, steps)
+    and has_counted(@above, mark_codes, above_code, steps)
+    and has_counted(@missing, mark_codes, missing_code, steps)
+}
+
 spec fn has_counted(counts: [u32; lanes], mark_codes: [Int], code: Int, steps: Int) -> Bool {
   counts.sum() == count_read(mark_codes, code, steps) and counts.sum() <= steps * lanes
 }
@@ -82,6 +120,24 @@ proof fn a_step_adds_its_row(mark_codes: [Int], codes: [Code; lanes], step: Size
       codes[..n].count_of(code) == row_of(mark_codes, row)[..n].count_of(code)
     }
   }
+}
+
+proof fn lanes_count_the_cells<N: Number>(
+  by_lane: LaneCounts,
+  mark_codes: [Int],
+  cells: [N],
+  measure: Ruler,
+) {
+  require mark_codes.size == cells.size, cells.size % lanes == 0
+  require every i in 0..cells.size { mark_codes[i] == mark_code_of(F64(cells[i]), measure) }
+  require by_lane.has_counted(mark_codes, cells.size / lanes)
+
+  claim is_counted(by_lane.total(), cells, measure.low, measure.high)
+
+  lanes_add_up_to_the_count(by_lane.below, mark_codes, below_code)
+  lanes_add_up_to_the_count(by_lane.above, mark_codes, above_code)
+  lanes_add_up_to_the_count(by_lane.missing, mark_codes, missing_code)
+  mark_codes_count_the_cells(mark_codes, cells, measure)
 }
 
 proof fn lanes_add_up_to_the_count(counts: [u32; lanes], mark_codes: [Int], code: Int) {
