@@ -69,8 +69,6 @@ fn survey<N: Number>(cells: [N]) -> (Candidates, Index<N>?) {
 
 fn blank(pixels: Size) -> List<u8> { List.filled(pixels * 4, 0) }
 
-type NotPositive {}
-
 // Paints on a logarithmic scale, but gives up if it meets a zero or a negative number. That saves
 // reading the grid twice.
 fn paint_if_positive<N: Number>(
@@ -89,9 +87,16 @@ fn paint_if_positive<N: Number>(
       and every cell in cells { not F64(cell) <= 0.0 }
   }
 
-  Job.new(scale, palette, true).paint_bands(cells, index, edit rgba, blocks_per_band) catch _ {
-    return none
-  }
+  (job, whole) = (Job.new(scale, palette), Part { cells, index, first_block: 0 })
+  job.paint_part(whole, edit rgba, blocks_per_band, positive) catch _ { return none }
+}
+
+type NotPositive {}
+
+// The prover can't follow a check that returns nothing, so this returns its value.
+inline fn positive(value: F64) -> F64 fails NotPositive {
+  if value <= 0.0 { fail NotPositive {} }
+  value
 }
 
 fn paint_any_cells<N: Number>(
@@ -108,108 +113,104 @@ fn paint_any_cells<N: Number>(
   claim is_painted(rgba, cells, Ruler.new(scale, palette.ramp.top()), palette)
   claim is_counted(result, cells, scale.low, scale.high)
 
-  job = Job.new(scale, palette, false)
-  job.paint_bands(cells, index, edit rgba, band_blocks) catch _ { panic("any cell is allowed") }
+  (job, whole) = (Job.new(scale, palette), Part { cells, index, first_block: 0 })
+  job.paint_part(whole, edit rgba, band_blocks, value => value)
 }
 
 // What each thread needs to know, besides its cells.
-type Job { measure: Ruler, palette: read Palette, is_positive_only: Bool }
+type Job { measure: Ruler, palette: read Palette }
   claim @measure.top == @palette.ramp.top()
-  claim not @is_positive_only or @measure.low > 0.0
 
-fn Job.new(scale: Scale, palette: Palette, is_positive_only: Bool) -> Job {
-  require not is_positive_only or scale.kind is :logarithmic
-
-  Job { measure: Ruler.new(scale, palette.ramp.top()), palette, is_positive_only }
+fn Job.new(scale: Scale, palette: Palette) -> Job {
+  Job { measure: Ruler.new(scale, palette.ramp.top()), palette }
 }
 
-fn Job.paint_bands<N: Number>(
-  self,
-  cells: [N],
-  index: Index<N>?,
-  edit rgba: [u8],
-  band_blocks: Size,
-) -> Counts fails NotPositive {
-  require rgba.size == cells.size * 4, band_blocks >= 1
-  proved require is_index_of(index, cells)
+// Some of a grid's blocks, and where they start in its index, if it has one.
+type Part<N: Number> { cells: [N], index: read Index<N>?, first_block: Size }
+  claim has_blocks(@index, @first_block, @cells)
 
-  claim if succeeds { shows(rgba, result, cells, self) }
+// Returns one of the smaller parts that this is cut into, if each has this many blocks.
+fn Part.piece(self, number: Size, blocks: Size) -> Part<N> {
+  require blocks >= 1, number < @cells.size.ceil_div(blocks * block_size)
 
-  band_size = band_blocks * block_size
-  var by_band = List.filled(cells.size.ceil_div(band_size), Counts {})
-  parallel.each_index(by_band.size, band => {
-    invariant shows_parts(rgba, by_band[..band], cells, band_size, self)
+  claim identical(result.cells, part_of(@cells, number, blocks * block_size))
 
-    band_cells = cells.chunk_up_to(band, band_size)
-    edit band_rgba = rgba.chunk_up_to(band, band_size * 4)
-    proof a_band_has_its_blocks(index, cells, band, band_blocks)
-    by_band[band] = @paint_band(band_cells, index, band * band_blocks, edit band_rgba)
-  })
-
-  proof parts_make_the_whole(rgba, by_band, cells, band_size, self)
-  total(by_band)
+  proof a_piece_has_its_blocks(@index, @first_block, @cells, number, blocks)
+  cells = @cells.chunk_up_to(number, blocks * block_size)
+  Part { cells, index: @index, first_block: @first_block + number * blocks }
 }
 
-// The band starts at the index's block `first`.
-fn Job.paint_band<N: Number>(
+// Shares a part among the threads, in pieces of this many blocks. A piece of several blocks is a
+// band, and is shared again a block at a time.
+//
+// `check_below` is given each value that's below the scale. It hands the value back, or fails to
+// stop the painting. With a check that can't fail, the painting can't either.
+fn Job.paint_part<N: Number, E>(
   self,
-  cells: [N],
-  index: Index<N>?,
-  first: Size,
+  part: Part<N>,
   edit rgba: [u8],
-) -> Counts fails NotPositive {
-  require rgba.size == cells.size * 4
-  proved require every i in 0..cells.size.ceil_div(block_size) {
-    has_block(index, first + i, part_of(cells, i, block_size))
+  piece_blocks: Size,
+  check_below: pure fn(F64) -> F64 fails E,
+) -> Counts fails E {
+  require rgba.size == part.cells.size * 4, piece_blocks >= 1
+  decreases piece_blocks + Int(part.cells.size > block_size)
+
+  claim if succeeds { shows(rgba, result, part.cells, self, check_below) }
+
+  if 0 < part.cells.size <= block_size {
+    counts = @paint_block(part, edit rgba)
+
+    // The cells are still in the cache. Most blocks have none below the scale, and aren't searched.
+    if counts.below > 0 { check_cells_below(part.cells, @measure.low, check_below) }
+    return counts
   }
 
-  claim if succeeds { shows(rgba, result, cells, self) }
-  claim fails == gives_up(cells, self)
+  size = piece_blocks * block_size
+  var by_piece = List.filled(part.cells.size.ceil_div(size), Counts {})
 
-  var by_block = List.filled(cells.size.ceil_div(block_size), Counts {})
-  parallel.each_index(by_block.size, i => {
-    invariant shows_parts(rgba, by_block[..i], cells, block_size, self)
+  // A piece whose check fails is never done, but then the whole loop fails.
+  spec var is_done = List.filled(by_piece.size, false)
+  parallel.each_index(by_piece.size, i => {
+    invariant is_done.size == by_piece.size
+    invariant every j in i..by_piece.size { not is_done[j] }
+    invariant every j in 0..i {
+      if is_done[j] {
+        shows_piece(rgba, by_piece[j], part.cells, j, size, self, check_below)
+      }
+    }
 
-    block_cells = cells.chunk_up_to(i, block_size)
-    edit block_rgba = rgba.chunk_up_to(i, block_size * 4)
-    by_block[i] = @paint_block(block_cells, index, first + i, edit block_rgba)
+    edit piece_rgba = rgba.chunk_up_to(i, size * 4)
+    by_piece[i] = @paint_part(part.piece(i, piece_blocks), edit piece_rgba, 1, check_below)
+    spec is_done[i] = true
   })
 
-  proof parts_make_the_whole(rgba, by_block, cells, block_size, self)
-  total(by_block)
+  prove every j in 0..by_piece.size { is_done[j] }
+  proof pieces_make_the_whole(rgba, by_piece, part.cells, size, self, check_below)
+  total(by_piece)
 }
 
-// Paints one block, and then checks it while its cells are still in the cache.
-fn Job.paint_block<N: Number>(
-  self,
-  cells: [N],
-  index: Index<N>?,
-  number: Size,
-  edit rgba: [u8],
-) -> Counts fails NotPositive {
-  require rgba.size == cells.size * 4, cells.size <= block_size
-  proved require has_block(index, number, cells)
+// This doesn't take the check, since the prover can't follow a function that's passed through a
+// parallel recursion into a `proved require`.
+fn Job.paint_block<N: Number>(self, part: Part<N>, edit rgba: [u8]) -> Counts {
+  require rgba.size == part.cells.size * 4, 0 < part.cells.size <= block_size
 
-  claim if succeeds { shows(rgba, result, cells, self) }
-  claim fails == gives_up(cells, self)
+  claim is_painted(rgba, part.cells, @measure, @palette)
+  claim is_counted(result, part.cells, @measure.low, @measure.high)
 
-  counts = if index is some(found) and found.blocks[number].is_complete {
-    sparse_paint.paint_sparse_block(
-      cells,
-      found.blocks[number],
-      found.common,
-      @measure,
-      @palette,
-      edit rgba,
-    )
+  proof a_lone_block_is_the_first(part.index, part.first_block, part.cells)
+  if part.index is some(found) and found.blocks[part.first_block].is_complete {
+    block = found.blocks[part.first_block]
+    sparse_paint.paint_sparse_block(part.cells, block, found.common, @measure, @palette, edit rgba)
   } else {
-    vector_paint.paint_block(cells, @measure, @palette, edit rgba)
+    vector_paint.paint_block(part.cells, @measure, @palette, edit rgba)
   }
+}
 
-  // A zero or a negative number falls off the low end, so most blocks needn't be searched.
-  if @is_positive_only and counts.below > 0 and choice.has_zero_or_less(cells) {
-    fail NotPositive {}
+simd fn check_cells_below<N: Number, E>(cells: [N], low: F64, check: pure fn(F64) -> F64 fails E)
+    fails E {
+  claim succeeds == every cell in cells { passes(F64(cell), low, check) }
+
+  for cell in cells {
+    if F64(cell) < low { _ = check(F64(cell)) }
   }
-
-  counts
 }

@@ -68,13 +68,15 @@ test "one zero or negative cell that the sample missed undoes a logarithmic pict
   expect expect_chosen_and_painted(cells).kind == :straight
 }
 
+fn whole_of(cells: [F64]) -> Part<F64> { Part { cells, index: none, first_block: 0 } }
+
 test "painting gives up for a zero in any band, and not for a positive cell that falls off" {
-  job = Job.new(Scale.covering(:logarithmic, 1.0, 100.0), sunset, true)
+  job = Job.new(Scale.covering(:logarithmic, 1.0, 100.0), sunset)
   var cells = List.filled(4 * block_size + 5, 10.0), rgba = List.filled(cells.size * 4, u8(0))
   at = each(0, 3 * block_size, cells.size - 1)
   cells[at] = 5e-324
-  expect job.paint_bands(cells, none, edit rgba, 2) == Counts { below: 1 }
+  expect job.paint_part(whole_of(cells), edit rgba, 2, positive) == Counts { below: 1 }
 
   cells[at] = 0.0
-  expect job.paint_bands(cells, none, edit rgba, 2) fails NotPositive {}
+  expect job.paint_part(whole_of(cells), edit rgba, 2, positive) fails NotPositive {}
 }

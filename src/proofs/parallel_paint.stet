@@ -1,32 +1,37 @@
-// Why a grid is right if each of its parts is.
+// Why a part of a grid is right if each of its pieces is.
 
 part of parallel_paint
 
-// Whether these cells are painted and counted as the job asks, and are all allowed.
-spec fn shows<N: Number>(rgba: [u8], counts: Counts, cells: [N], job: Job) -> Bool {
+// Whether these cells are painted and counted as the job asks, and all pass the check.
+spec fn shows<N: Number, E>(
+  rgba: [u8],
+  counts: Counts,
+  cells: [N],
+  job: Job,
+  check: pure fn(F64) -> F64 fails E,
+) -> Bool {
   opaque
 
   is_painted(rgba, cells, job.measure, job.palette)
     and is_counted(counts, cells, job.measure.low, job.measure.high)
-    and (not job.is_positive_only or every cell in cells { not F64(cell) <= 0.0 })
+    and every cell in cells { passes(F64(cell), job.measure.low, check) }
 }
 
-spec fn gives_up<N: Number>(cells: [N], job: Job) -> Bool {
-  job.is_positive_only and any cell in cells { F64(cell) <= 0.0 }
-}
-
-// Whether each part is painted and has its counts, unless the job gives up on it.
-spec fn shows_parts<N: Number>(
+spec fn shows_piece<N: Number, E>(
   rgba: [u8],
-  parts: [Counts],
+  counts: Counts,
   cells: [N],
+  number: Int,
   size: Int,
   job: Job,
+  check: pure fn(F64) -> F64 fails E,
 ) -> Bool {
-  every i in 0..parts.size {
-    gives_up(part_of(cells, i, size), job)
-      or shows(part_of(rgba, i, size * 4), parts[i], part_of(cells, i, size), job)
-  }
+  shows(part_of(rgba, number, size * 4), counts, part_of(cells, number, size), job, check)
+}
+
+// Only a value that's below the scale is checked.
+spec fn passes<E>(value: F64, low: F64, check: pure fn(F64) -> F64 fails E) -> Bool {
+  not value < low or check(value) succeeds
 }
 
 // Whether the index, if there is one, has a block with this number for these cells.
@@ -35,53 +40,69 @@ spec fn has_block<N: Number>(index: Index<N>?, number: Int, cells: [N]) -> Bool 
   0 <= number < found.blocks.size and is_block_of(found.blocks[number], cells, found.common)
 }
 
-proof fn a_band_has_its_blocks<N: Number>(
-  index: Index<N>?,
-  cells: [N],
-  band: Int,
-  band_blocks: Int,
-) {
-  spec band_cells = part_of(cells, band, band_blocks * block_size)
+// Like `has_block`, for each block of some cells that start at block `first`.
+spec fn has_blocks<N: Number>(index: Index<N>?, first: Int, cells: [N]) -> Bool {
+  opaque
 
-  require is_index_of(index, cells), band >= 0, band_blocks >= 1
-
-  claim every i in 0..band_cells.size.ceil_div(block_size) {
-    has_block(index, band * band_blocks + i, part_of(band_cells, i, block_size))
+  every i in 0..cells.size.ceil_div(block_size) {
+    has_block(index, first + i, part_of(cells, i, block_size))
   }
 }
 
-proof fn parts_make_the_whole<N: Number>(
+proof fn a_lone_block_is_the_first<N: Number>(index: Index<N>?, first: Int, cells: [N]) {
+  require has_blocks(index, first, cells), 0 < cells.size <= block_size
+
+  claim has_block(index, first, cells)
+}
+
+proof fn a_piece_has_its_blocks<N: Number>(
+  index: Index<N>?,
+  first: Int,
+  cells: [N],
+  number: Int,
+  piece_blocks: Int,
+) {
+  require has_blocks(index, first, cells), number >= 0, piece_blocks >= 1
+
+  claim has_blocks(
+    index,
+    first + number * piece_blocks,
+    part_of(cells, number, piece_blocks * block_size),
+  )
+}
+
+proof fn pieces_make_the_whole<N: Number, E>(
   rgba: [u8],
-  parts: [Counts],
+  pieces: [Counts],
   cells: [N],
   size: Int,
   job: Job,
+  check: pure fn(F64) -> F64 fails E,
 ) {
-  require size >= 1, rgba.size == cells.size * 4, parts.size == cells.size.ceil_div(size)
-  require shows_parts(rgba, parts, cells, size, job)
-  require every i in 0..parts.size { not gives_up(part_of(cells, i, size), job) }
+  require size >= 1, rgba.size == cells.size * 4, pieces.size == cells.size.ceil_div(size)
+  require every i, counts in pieces { shows_piece(rgba, counts, cells, i, size, job, check) }
 
   claim every counts: Counts {
-    if is_total(counts, parts) { shows(rgba, counts, cells, job) }
+    if is_total(counts, pieces) { shows(rgba, counts, cells, job, check) }
   }
 
-  first_parts_add_up(rgba, parts, parts.size, cells, size, job)
+  first_pieces_add_up(rgba, pieces, pieces.size, cells, size, job, check)
 }
 
-proof fn first_parts_add_up<N: Number>(
+proof fn first_pieces_add_up<N: Number, E>(
   rgba: [u8],
-  parts: [Counts],
+  pieces: [Counts],
   count: Int,
   cells: [N],
   size: Int,
   job: Job,
+  check: pure fn(F64) -> F64 fails E,
 ) {
   spec end = min(count * size, cells.size)
-  spec done = parts[..count]
+  spec done = pieces[..count]
 
-  require size >= 1, rgba.size == cells.size * 4, 0 <= count <= parts.size
-  require shows_parts(rgba, parts, cells, size, job)
-  require every i in 0..parts.size { not gives_up(part_of(cells, i, size), job) }
+  require size >= 1, rgba.size == cells.size * 4, 0 <= count <= pieces.size
+  require every i, counts in pieces { shows_piece(rgba, counts, cells, i, size, job, check) }
 
   decreases count
 
@@ -89,18 +110,24 @@ proof fn first_parts_add_up<N: Number>(
     pixel_at(rgba, i) == pixel_for(F64(cells[i]), job.measure, job.palette)
   }
 
-  claim done.sum(part => part.below) == cells[..end].count(cell => F64(cell) < job.measure.low)
-  claim done.sum(part => part.above) == cells[..end].count(cell => F64(cell) > job.measure.high)
-  claim done.sum(part => part.missing) == cells[..end].count(cell => F64(cell).is_nan())
-  claim not job.is_positive_only or every i in 0..end { not F64(cells[i]) <= 0.0 }
+  claim done.sum(piece => piece.below) == cells[..end].count(cell => F64(cell) < job.measure.low)
+  claim done.sum(piece => piece.above) == cells[..end].count(cell => F64(cell) > job.measure.high)
+  claim done.sum(piece => piece.missing) == cells[..end].count(cell => F64(cell).is_nan())
+  claim every i in 0..end { passes(F64(cells[i]), job.measure.low, check) }
 
   last = count - 1
   if last >= 0 {
     start = min(last * size, cells.size)
-    first_parts_add_up(rgba, parts, last, cells, size, job)
+    first_pieces_add_up(rgba, pieces, last, cells, size, job, check)
     prove identical(part_of(cells, last, size), cells[start..end])
     prove part_of(rgba, last, size * 4) == rgba[start * 4..end * 4]
-    unfold shows(part_of(rgba, last, size * 4), parts[last], part_of(cells, last, size), job)
+    unfold shows(
+      part_of(rgba, last, size * 4),
+      pieces[last],
+      part_of(cells, last, size),
+      job,
+      check,
+    )
     prove every i in start..end {
       pixel_at(rgba, i) == pixel_at(rgba[start * 4..end * 4], i - start)
     }
