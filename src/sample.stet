@@ -26,27 +26,46 @@ pub fn take_from<N: Number>(cells: [N]) -> Sample { take_with_index(cells).0 }
 pub fn take_with_index<N: Number>(cells: [N]) -> (Sample, Index<N>?) {
   claim is_index_of(result.1, cells)
 
-  // A small grid's sample is all of it, so a search would find nothing more.
-  is_large = cells.size > full_size
-  var picked = spread_over(cells)
-  var values = finite_values(picked), index: Index<N>? = none
-  if is_large and values.size < enough {
-    present = sparse.index_of(cells, none)
-    picked = draw_from(present)
-    values = finite_values(picked)
-    index = present
-  }
+  spread = picks_of(spread_over(cells))
+  if is_enough(spread.values, cells.size) { return set_background_apart(spread, cells) }
 
-  common = ranks.majority(values) else return (Sample { background: none, values }, index)
-  values.retain(value => value != common)
-  if is_large and values.size < enough {
-    background = picked.first_where(cell => F64(cell) == common) else panic("it was picked")
-    others = sparse.index_of(cells, background)
-    values = finite_values(draw_from(others))
-    if index is none { index = others }
-  }
+  // The grid is nearly all missing, so it's searched for the cells that aren't.
+  present = sparse.index_of(cells, none)
+  (taken, _) = set_background_apart(picks_of(draw_from(present)), cells)
 
-  (Sample { background: common, values }, index)
+  // A second search may have been made, for the cells that aren't the background. The first index
+  // is the one to paint from. The second can't stand in for a block that has a missing cell, and
+  // here nearly every block has one.
+  (taken, present)
+}
+
+// Some of a grid's cells, and the finite values among them.
+type Picks<N: Number> { cells: List<N>, values: List<F64> }
+
+fn picks_of<N: Number>(take cells: List<N>) -> Picks<N> {
+  values = finite_values(cells)
+  Picks { cells, values }
+}
+
+// A small grid's sample is all of it, so a search would find nothing more.
+fn is_enough(values: [F64], grid_size: Size) -> Bool {
+  grid_size <= full_size or values.size >= enough
+}
+
+// Makes a sample of the picks. If a background leaves too few other values, it searches the grid
+// for more, and also returns what it found.
+fn set_background_apart<N: Number>(take picks: Picks<N>, cells: [N]) -> (Sample, Index<N>?) {
+  claim is_index_of(result.1, cells)
+
+  var values = take picks.values
+  background = ranks.majority(values) else return (Sample { background: none, values }, none)
+  values.retain(value => value != background)
+  if is_enough(values, cells.size) { return (Sample { background, values }, none) }
+
+  // The search compares cells in their own type, so it needs one that holds the background.
+  same = picks.cells.first_where(cell => F64(cell) == background) else panic("it was picked")
+  others = sparse.index_of(cells, same)
+  (Sample { background, values: finite_values(draw_from(others)) }, others)
 }
 
 simd fn finite_values<N: Number>(cells: [N]) -> List<F64> {

@@ -61,6 +61,14 @@ test "the few values on a background are found" {
   expect taken.background == 0.0 and taken.values == [5.0, 4.0]
 }
 
+test "a grid that's searched twice keeps the index that can stand in for its blocks" {
+  var cells = List.filled_by(3 * block_size, i => if i % 100 == 0 { 7.0 } else { nan })
+  cells[1] = 4.0
+  (taken, index) = take_with_index(cells)
+  expect taken == Sample { background: 7.0, values: [4.0] }
+  expect index is some(found) and found.blocks.all(block => block.is_complete)
+}
+
 test "a value is the background only if more than half of the cells have it" {
   expect take_from([7, 7, 1, 9]).background is none
   expect take_from([7, 7, 1, 9, 7]) == Sample { background: 7.0, values: [1.0, 9.0] }
