@@ -1,5 +1,7 @@
 // Checks views of large grids against plain loops, with the processor's own vector instructions and
 // several threads. The checksum covers every value, so two builds can be compared.
+//
+// test/large_views.sh builds and runs it.
 
 import colors
 import heatmap { Counts, Palette, Summary, View, Window }

@@ -1,5 +1,7 @@
 // Checks large grids against their legends. Other tests run vector code a lane at a time, so this
 // is the one that tries the processor's own instructions, and several threads.
+//
+// test/large_grids.sh builds and runs it.
 
 import colors
 import heatmap { Counts, Kind, Palette }
