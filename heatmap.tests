@@ -1,13 +1,9 @@
 import colors
 import random
-import ./src/samples
-
-const nan = F64.nan()
-const grays = samples.palette_of("black white")
-const sunset = samples.palette_of(samples.sunset)
+import /test/helpers { grays, in_words, infinity, nan, palette_of, sunset, white }
 
 test "a grid becomes a picture of RGBA bytes, row after row" {
-  map = colorize([0, 25, 50, 75, 100, 0], 3, 2, samples.palette_of("#000 #ff800040"))
+  map = colorize([0, 25, 50, 75, 100, 0], 3, 2, palette_of("#000 #ff800040"))
   expect (map.picture.width, map.picture.height) == (3, 2)
   expect map.picture.rgba[..12] == [0, 0, 0, 255, 64, 32, 0, 207, 128, 64, 0, 160]
   expect map.picture.pixel(1, 1) == colors.rgb(255, 128, 0).with_alpha(64)
@@ -15,7 +11,7 @@ test "a grid becomes a picture of RGBA bytes, row after row" {
 }
 
 test "missing and out-of-range cells are marked and counted" {
-  cells = [nan, -0.1, 0.0, 10.0, 10.1, F64.infinity(), nan, nan]
+  cells = [nan, -0.1, 0.0, 10.0, 10.1, infinity, nan, nan]
   map = colorize(cells, 4, 2, grays, Scale.covering(:straight, 0.0, 10.0))
   expect map.counts == Counts { below: 1, above: 2, missing: 3 }
   expect map.picture.pixel(0, 0) == grays.missing and map.picture.pixel(1, 0) == grays.below
@@ -46,7 +42,7 @@ test "an empty grid makes an empty picture" {
 test "every cell agrees with the legend, and the counts with the picture" (seed: u32) {
   var rng = random.new(seed)
   (width, height) = (rng.below(40), rng.below(10))
-  cells = samples.any_cells(width * height, edit rng)
+  cells = helpers.any_cells(width * height, edit rng)
   map = colorize(cells, width, height, sunset)
   pixels = List.filled_by(cells.size, i => map.picture.pixel(i % width, i / width))
   expect pixels == cells.map(cell => map.legend.color_of(cell))
@@ -85,13 +81,13 @@ test "some rows of a picture can be painted again" {
   var map = colorize([0.0, 10.0, 5.0, 5.0], 2, 2, grays)
   counts = paint([nan, 11.0], map.legend.scale, grays, edit map.picture.rgba[8..])
   expect counts == Counts { above: 1, missing: 1 }
-  expect map.picture.pixel(1, 0) == colors.rgb(255, 255, 255)
+  expect map.picture.pixel(1, 0) == white
   expect map.picture.pixel(0, 1) == grays.missing and map.picture.pixel(1, 1) == grays.above
 }
 
 test "a bump that fades to nothing is shown from zero to its peak" {
   // The first never reaches zero, the second does in its corners, and the third is mostly zeros.
-  cells = samples.bump(each(18.0, 2.0, 0.5))
+  cells = helpers.bump(each(18.0, 2.0, 0.5))
   map = if each(true, false) {
     colorize(cells, 64, 64, grays)
   } else {
@@ -101,7 +97,7 @@ test "a bump that fades to nothing is shown from zero to its peak" {
   expect map.legend.scale.kind == :straight
   expect map.legend.ticks.map(tick => tick.label).join(" ") == "0 10 20 30 40 50 60 70 80 90 100"
   expect map.counts == Counts {}
-  expect map.picture.pixel(32, 32) == colors.rgb(255, 255, 255)
+  expect map.picture.pixel(32, 32) == white
   expect choose_scale(cells).numbers == map.legend.scale.numbers
 }
 
@@ -131,7 +127,7 @@ test "any plume that fades to nothing shows its peak, and its slopes in other co
 
 test "a grid that fades is painted on the caller's scale, however wide" {
   wide = Scale.covering(:logarithmic, 1e-50, 100.0)
-  scale = colorize(samples.bump(18.0), 64, 64, grays, wide).legend.scale
+  scale = colorize(helpers.bump(18.0), 64, 64, grays, wide).legend.scale
   expect (scale.kind, scale.low, scale.high) == (:logarithmic, 1e-50, 1e10)
 }
 
@@ -139,8 +135,7 @@ test "a grid that fades is painted on the caller's scale, however wide" {
 fn outcome_of(cells: [F64], scale: Scale? = none) -> (Text, Counts) {
   side = cells.size.isqrt()
   map = colorize(cells, side, side, grays, scale)
-  used = map.legend.scale
-  ("{used.kind.name} {used.low} {used.high}", map.counts)
+  (in_words(map.legend.scale), map.counts)
 }
 
 fn readings_with(stand_in: F64) -> List<F64> {
@@ -167,7 +162,7 @@ test "a correlation matrix's diagonal falls off only once it's rare" {
 }
 
 test "a negative cell that the sample doesn't see falls off a grid that fades" {
-  var cells = samples.bump(72.0, side: 128)
+  var cells = helpers.bump(72.0, side: 128)
   expect outcome_of(cells) == ("straight 0 100", Counts {})
   cells[0] = -1.0
   expect outcome_of(cells) == ("straight 0 100", Counts { below: 1 })

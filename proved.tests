@@ -1,8 +1,5 @@
-import colors
 import random
-import ./src/samples
-
-const grays = samples.palette_of("black white")
+import /test/helpers { black, grays, red, white }
 
 test "a zero or a negative cell rules out a logarithmic picture of each kind of number" (
   seed: u32,
@@ -58,7 +55,7 @@ test "each kind of number has a view that keeps its spike, and one at its own si
 }
 
 test "a legend with a named mark has it, and the shades of one without" {
-  (stops, red) = (samples.parse_colors("black white"), colors.rgb(255, 0, 0))
+  stops = [black, white]
   (plain, named) =
     plain_and_named_legends(Scale.covering(:straight, 0.0, 10.0), stops, none, none, red)
   expect named.color_of(11.0) == red and plain.color_of(11.0) != red

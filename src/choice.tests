@@ -1,14 +1,8 @@
 import random
 import ./plain_choice
-import ./samples
+import /test/helpers { in_words, infinity, nan }
 
-const nan = F64.nan()
-const infinity = F64.infinity()
-
-fn chosen<N: Number>(cells: [N]) -> Text {
-  scale = choose_scale(cells)
-  "{scale.kind.name} {scale.low} {scale.high}"
-}
+fn chosen<N: Number>(cells: [N]) -> Text { in_words(choose_scale(cells)) }
 
 // Values spread evenly by ratio, from 1 to just under a million.
 fn by_ratio(size: Size) -> List<F64> {
@@ -133,7 +127,7 @@ test "among 20 values or more, a wild one at either end falls off and changes no
 }
 
 test "a grid fades only if its bulk spans more than fifteen powers of ten" {
-  expect chosen(samples.bump(200.0)) == "logarithmic 0.001 100"
+  expect chosen(helpers.bump(200.0)) == "logarithmic 0.001 100"
   expect fallen([1.0, 2.0, 3.0, 1e15]) == ("logarithmic 1 10000000000000000", 0, 0)
   expect fallen([1.0, 2.0, 3.0, 2e15]) == ("straight 0 2000000000000000", 0, 0)
   expect chosen([1, 2, 3, 1_000_000_000_000_001]) == "straight 0 1200000000000000"
@@ -148,11 +142,11 @@ test "a grid doesn't fade unless it's crowded low" {
 }
 
 test "a negative value keeps a grid from fading, but -0, an infinity or a missing cell doesn't" {
-  var cells = samples.bump(18.0)
+  var cells = helpers.bump(18.0)
   cells[0] = -1.0
   expect chosen(cells) == "straight -20 100"
 
-  cells = samples.bump(2.0)
+  cells = helpers.bump(2.0)
   cells[0] = each(-0.0, nan, infinity, -infinity)
   expect chosen(cells) == "straight 0 100"
   cells[0] = -5e-324
@@ -160,14 +154,14 @@ test "a negative value keeps a grid from fading, but -0, an infinity or a missin
 }
 
 test "rounding noise costs a fading grid its peak, until it's set to zero" {
-  var cells = samples.bump(2.0)
+  var cells = helpers.bump(2.0)
   cells[0] = -1e-15
   expect choose_scale(cells).high < 1.0
   expect fallen(cells.map(cell => max(cell, 0.0))) == ("straight 0 100", 0, 0)
 }
 
 test "a sampled spike sets the top of a fading grid's scale" {
-  var cells = samples.bump(18.0)
+  var cells = helpers.bump(18.0)
   cells[0] = 1e6
   expect fallen(cells) == ("straight 0 1000000", 0, 0)
   cells[0] = F64.max_value()
@@ -194,7 +188,7 @@ test "none of under 20 finite values falls off, and at most one at each end of u
   seed: u32,
 ) {
   var rng = random.new(seed)
-  cells = samples.any_cells(rng.below(100), edit rng)
+  cells = helpers.any_cells(rng.below(100), edit rng)
   scale = choose_scale(cells)
   finite = cells.filter(cell => cell.is_finite())
   most = if finite.size < 20 { 0 } else { 1 }
@@ -206,7 +200,7 @@ test "at most a fiftieth of a fully sampled grid's finite values fall off, or tw
   seed: u32,
 ) {
   var rng = random.new(seed)
-  cells = samples.any_cells(rng.below(2000), edit rng).filter(cell => cell.is_finite())
+  cells = helpers.any_cells(rng.below(2000), edit rng).filter(cell => cell.is_finite())
   scale = choose_scale(cells)
   most = if 20 <= cells.size <= 99 { 2 } else { cells.size / 50 }
   expect cells.count(cell => cell < scale.low or cell > scale.high) <= most
@@ -221,8 +215,8 @@ test "the scale is the one that a sorted sample gives" (seed: u32) {
   var rng = random.new(seed)
   size = rng.below([10, 300, 6000][rng.below(3)])
   cells = match rng.below(3) {
-    0 => samples.any_cells(size, edit rng)
-    1 => samples.sparse_cells(size, edit rng)
+    0 => helpers.any_cells(size, edit rng)
+    1 => helpers.sparse_cells(size, edit rng)
     else => List.filled_by(size, _ => (rng.normal() * 1.5).exp() * 50.0)
   }
 
@@ -233,7 +227,7 @@ test "the scale is the one that a sorted sample gives" (seed: u32) {
 
 test "a grid fades just when a sorted sample says so" (seed: u32) {
   var rng = random.new(seed)
-  cells = samples.faint_cells(rng.below([10, 600, 6000][rng.below(3)]), edit rng)
+  cells = helpers.faint_cells(rng.below([10, 600, 6000][rng.below(3)]), edit rng)
   expect_plain_choice(cells)
   expect_plain_choice(cells.map(cell => F32(cell)))
   expect_plain_choice(cells.map(cell => cell.to_int_clamped()))

@@ -1,8 +1,8 @@
 import random
-import ./samples
+import /test/helpers { grays, nan, palette_of, sunset }
 
 test "a legend has a labeled tick at each round number" {
-  legend = Legend.new(Scale.covering(:logarithmic, 1.0, 10_000.0), samples.palette_of("black red"))
+  legend = Legend.new(Scale.covering(:logarithmic, 1.0, 10_000.0), palette_of("black red"))
   expect legend.ticks.map(tick => "{tick.label} {tick.position} {tick.color}") == [
     "1 0 #000000",
     "10 0.25 #400000",
@@ -13,24 +13,23 @@ test "a legend has a labeled tick at each round number" {
 }
 
 test "values that aren't on the scale get its marks" {
-  palette = samples.palette_of(samples.sunset)
-  legend = Legend.new(Scale.covering(:straight, 0.0, 10.0), palette)
-  expect legend.color_of(F64.nan()) == palette.missing
-  expect legend.color_of(-0.001) == palette.below and legend.color_of(10.001) == palette.above
-  expect legend.color_of(-0.0) == palette.ramp.shade(0)
+  legend = Legend.new(Scale.covering(:straight, 0.0, 10.0), sunset)
+  expect legend.color_of(nan) == sunset.missing
+  expect legend.color_of(-0.001) == sunset.below and legend.color_of(10.001) == sunset.above
+  expect legend.color_of(-0.0) == sunset.ramp.shade(0)
 }
 
-const palettes = ["teal", "black white", samples.sunset].map(samples.palette_of)
+const palettes = [palette_of("teal"), grays, sunset]
 
 test "each tick's label, position and color all stand for its value" (seed: u32) {
   var rng = random.new(seed)
-  scale = samples.any_scale(edit rng)
+  scale = helpers.any_scale(edit rng)
   legend = Legend.new(scale, palettes[rng.below(palettes.size)])
   expect legend.ticks.map(tick => tick.value) == scale.numbers
   expect legend.ticks[0].position == 0.0 and legend.ticks[legend.ticks.size - 1].position == 1.0
   for tick in legend.ticks {
     expect tick.label.to_float() == tick.value
-    expect (tick.position - samples.fraction(scale, tick.value)).abs() < 0.0021
+    expect (tick.position - helpers.fraction(scale, tick.value)).abs() < 0.0021
     expect legend.color_of(tick.value) == tick.color
     expect legend.color_at(tick.position) == tick.color
   }

@@ -1,9 +1,6 @@
 import random
-import ./samples
 import ./scale { Scale }
-
-const sunset = samples.palette_of(samples.sunset)
-const black = colors.rgb(0, 0, 0)
+import /test/helpers { black, palette_of, sunset }
 
 // The rows that have a tick mark, from the bottom up.
 fn tick_rows(canvas: Picture, dot: Int) -> List<Int> {
@@ -36,7 +33,7 @@ test "each swatch has its mark's color, and says what it's for" {
 }
 
 test "the bar runs from the last color down to the first" {
-  key = Legend.new(Scale.covering(:straight, 0.0, 256.0), samples.palette_of("navy orange"))
+  key = Legend.new(Scale.covering(:straight, 0.0, 256.0), palette_of("navy orange"))
   canvas = draw(key, LegendStyle { bar_height: 257, text_size: 1 })
   for up in 0..=256 {
     expect canvas.pixel(0, margin + 256 - up) == key.palette.ramp.shade(up)
@@ -45,7 +42,7 @@ test "the bar runs from the last color down to the first" {
 
 test "beside each label, the bar has the color of a cell with that value" (seed: u32) {
   var rng = random.new(seed)
-  key = Legend.new(samples.any_scale(edit rng), sunset)
+  key = Legend.new(helpers.any_scale(edit rng), sunset)
   canvas = draw(key, LegendStyle { bar_height: 150 + rng.below(50), text_size: 1 })
   rows = tick_rows(canvas, 1)
   expect rows.size == key.ticks.size
@@ -57,7 +54,7 @@ test "beside each label, the bar has the color of a cell with that value" (seed:
 test "however short the bar, each label that's drawn is beside its value's color" (seed: u32) {
   var rng = random.new(seed)
   for _ in 0..8 {
-    key = Legend.new(samples.any_scale(edit rng), sunset)
+    key = Legend.new(helpers.any_scale(edit rng), sunset)
     bar_height = line_height + 1 + rng.below(1 + rng.below(40))
     canvas = draw(key, LegendStyle { bar_height, text_size: 1 })
     var labeled = 0
@@ -84,7 +81,7 @@ test "a legend fits its picture at any size" (seed: u32) {
   text_size = 1 + rng.below(3)
   bar_height = line_height * text_size + 1 + rng.below(20)
   canvas =
-    draw(Legend.new(samples.any_scale(edit rng), sunset), LegendStyle { bar_height, text_size })
+    draw(Legend.new(helpers.any_scale(edit rng), sunset), LegendStyle { bar_height, text_size })
   expect canvas.height == bar_height + 39 * text_size
 }
 

@@ -2,7 +2,7 @@ import random
 import ./looks { Look, look_of }
 import ./named_marks { Mark }
 import ./picked_marks { candidates }
-import ./samples
+import /test/helpers { any_color, clear, navy_to_yellow, palette_of, parse_colors, red }
 
 fn expect_free_marks(palette: Palette) {
   marks = [palette.missing, palette.below, palette.above]
@@ -17,7 +17,7 @@ test "a palette of no colors, or of more than 16, is refused" {
 }
 
 test "missing cells are gray when the palette has no gray" {
-  expect samples.palette_of("navy red yellow").missing == colors.rgb(153, 153, 153)
+  expect palette_of("navy red yellow").missing == colors.rgb(153, 153, 153)
 }
 
 // What a browser shows for a color on a page of this gray, where 0 is black and 255 is white.
@@ -46,9 +46,9 @@ fn expect_clear_marks(palette: Palette, least: F64) {
 }
 
 test "the marks stand out from every shade of an ordinary palette, and from each other" {
-  solid = [samples.sunset, samples.cool_to_warm, "black white", "#999"]
+  solid = [helpers.sunset_colors, helpers.cool_to_warm_colors, "black white", "#999"]
   translucent = ["transparent black", "#f000 #f00", "#00f #fff0 #f00", "#44015480 #fde72580"]
-  expect_clear_marks(samples.palette_of(each(solid[..] + translucent)), 0.14)
+  expect_clear_marks(palette_of(each(solid[..] + translucent)), 0.14)
 }
 
 // Sixteen colors at random leave less room. The eye can just tell apart colors that are 0.02 apart.
@@ -59,14 +59,14 @@ test "the marks can be told from every shade of any palette, however translucent
 }
 
 test "on a white page, no cell of a palette that fades in looks missing" {
-  palette = samples.palette_of("transparent black")
+  palette = palette_of("transparent black")
   for level in 0..=palette.ramp.top() {
     expect shown_on(255, palette.ramp.shade(level)) != palette.missing
   }
 }
 
 test "each end's mark is more like its own end than the other" {
-  palette = samples.palette_of(each(samples.sunset, samples.cool_to_warm, "black white"))
+  palette = palette_of(each(helpers.sunset_colors, helpers.cool_to_warm_colors, "black white"))
   first = look_of(palette.ramp.shade(0))
   last = look_of(palette.ramp.shade(palette.ramp.top()))
   expect look_of(palette.below).distance(first) < look_of(palette.below).distance(last)
@@ -75,9 +75,7 @@ test "each end's mark is more like its own end than the other" {
 
 test "a palette that crosses the whole color cube still leaves three colors free" {
   expect_free_marks(
-    samples.palette_of(
-      "#000 #fff #f00 #0ff #0f0 #f0f #00f #ff0 #000 #f0f #fff #0f0 #f00 #00f #0ff #ff0"
-    )
+    palette_of("#000 #fff #f00 #0ff #0f0 #f0f #00f #ff0 #000 #f0f #fff #0f0 #f00 #00f #0ff #ff0")
   )
 }
 
@@ -87,10 +85,6 @@ test "marks are free even when the palette is made of candidates" (picks: [Corne
   expect_free_marks(Palette.new(picks[..size % 16 + 1].map(pick => candidates[pick])))
 }
 
-const clear = colors.rgb(0, 0, 0).with_alpha(0)
-const red = colors.rgb(255, 0, 0)
-const navy_to_yellow = samples.parse_colors("navy yellow")
-
 fn marks_of(palette: Palette) -> List<Color> { [palette.missing, palette.below, palette.above] }
 
 fn naming(stops: [Color], mark: Mark, color: Color) -> Palette {
@@ -99,11 +93,6 @@ fn naming(stops: [Color], mark: Mark, color: Color) -> Palette {
     :below => Palette.with_marks(stops, below: color)
     :above => Palette.with_marks(stops, above: color)
   }
-}
-
-fn any_color(edit rng: random.Rng) -> Color {
-  bytes = rng.bytes(4)
-  colors.rgb(bytes[0], bytes[1], bytes[2]).with_alpha([0, bytes[3], 255][rng.below(3)])
 }
 
 test "named marks are used exactly, and the others are opaque and free" (seed: u32) {
@@ -144,7 +133,7 @@ fn all_looks(color: Color) -> List<Look> {
 
 // Expects a picked mark to be 0.15 from white and from black, unless no candidate has more room.
 fn expect_clear_of_pages(palette: Palette, mark: Mark) {
-  (pages, marks) = (samples.parse_colors("white black"), marks_of(palette))
+  (pages, marks) = (parse_colors("white black"), marks_of(palette))
   picked = look_of(marks[Int(mark)])
   gap = min(picked.distance(look_of(pages[0])), picked.distance(look_of(pages[1])))
   expect gap > 0.0
@@ -167,7 +156,7 @@ test "a picked mark is 0.15 from white and black, unless no color has more room"
 }
 
 test "a palette that leaves no color clear of its shades and the pages gets the one that's closest" {
-  palette = samples.palette_of("#f06 #000 #00c #f6f #cf0 #03c #33c #9fc #3c0 #f60 #ffc #330")
+  palette = palette_of("#f06 #000 #00c #f6f #cf0 #03c #33c #9fc #3c0 #f60 #ffc #330")
 
   // This is 0.13 from white.
   expect palette.above == colors.rgb(0xff, 0xcc, 0xff)
@@ -175,7 +164,7 @@ test "a palette that leaves no color clear of its shades and the pages gets the 
 }
 
 test "with no mark named, a palette is the one that new makes" {
-  stops = samples.parse_colors(each(samples.sunset, "transparent black", "#999"))
+  stops = parse_colors(each(helpers.sunset_colors, "transparent black", "#999"))
   expect Palette.with_marks(stops) == Palette.new(stops)
 }
 
@@ -186,7 +175,7 @@ test "a picked mark stands out from a named one that has, or nearly has, its usu
 }
 
 test "a picked mark stands out from what a see-through one shows on a white page or a black one" {
-  stops = samples.parse_colors("#222 #ddd")
+  stops = parse_colors("#222 #ddd")
   color = each(clear, red.with_alpha(0), colors.rgb(0, 0, 102).with_alpha(128))
   palette = Palette.with_marks(stops, missing: color)
   shown = look_of(shown_on(each(0, 255), color))
@@ -194,7 +183,7 @@ test "a picked mark stands out from what a see-through one shows on a white page
 }
 
 test "a mark can't be a palette's color, or a mix of two" {
-  (mark, color) = (each(Mark.all), samples.parse_colors("navy #808040 yellow")[each(0..3)])
+  (mark, color) = (each(Mark.all), parse_colors("navy #808040 yellow")[each(0..3)])
   expect naming(navy_to_yellow, mark, color) fails BadMark { mark, color, shared_with: none }
 
   // One byte's difference is enough.
@@ -203,10 +192,11 @@ test "a mark can't be a palette's color, or a mix of two" {
 }
 
 test "missing can't be clear if a shade is" {
-  expect Palette.with_marks(
-    samples.parse_colors("transparent black"),
-    missing: clear,
-  ) fails BadMark { mark: :missing, color: clear, shared_with: none }
+  expect Palette.with_marks(parse_colors("transparent black"), missing: clear) fails BadMark {
+    mark: :missing,
+    color: clear,
+    shared_with: none,
+  }
 }
 
 test "the ends can share a color, but not with missing" {

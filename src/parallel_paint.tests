@@ -1,16 +1,13 @@
 import random
 import ./choice
-import ./samples
 import ./sparse
-
-const sunset = samples.palette_of(samples.sunset)
+import /test/helpers { infinity, nan, sunset }
 
 test "bands and blocks make the picture that one thread would" {
   var rng = random.new(1)
   scale = Scale.covering(:straight, 0.5, 700.0)
   size = each(0, block_size, 2 * block_size, 5 * block_size) + each(0, 77)
-  cells =
-    List.filled_by(size, _ => if rng.chance(0.1) { F64.nan() } else { rng.float() * 900.0 - 50.0 })
+  cells = List.filled_by(size, _ => if rng.chance(0.1) { nan } else { rng.float() * 900.0 - 50.0 })
 
   var banded = List.filled(size * 4, u8(0)), whole = List.filled(size * 4, u8(0xff))
   expect paint_any_cells(cells, none, scale, sunset, edit banded, 2)
@@ -20,9 +17,9 @@ test "bands and blocks make the picture that one thread would" {
 
 test "an index doesn't change the picture or the counts" (seed: u32) {
   var rng = random.new(seed)
-  cells = samples.sparse_cells(1 + rng.below([2000, 4 * block_size][rng.below(2)]), edit rng)
+  cells = helpers.sparse_cells(1 + rng.below([2000, 4 * block_size][rng.below(2)]), edit rng)
   index = sparse.index_of(cells, if cells[0].is_finite() { cells[0] } else { none })
-  scale = if rng.chance(0.5) { samples.any_scale(edit rng) } else { choice.choose_scale(cells) }
+  scale = if rng.chance(0.5) { helpers.any_scale(edit rng) } else { choice.choose_scale(cells) }
 
   var indexed = List.filled(cells.size * 4, u8(0)), whole = List.filled(cells.size * 4, u8(0xff))
   expect paint_any_cells(cells, index, scale, sunset, edit indexed, 2)
@@ -45,9 +42,9 @@ test "choosing while painting gives what choosing and then painting does" (seed:
   size = rng.below([300, 6000, 3 * block_size][rng.below(3)])
   _ = expect_chosen_and_painted(
     if rng.chance(0.5) {
-      samples.any_cells(size, edit rng)
+      helpers.any_cells(size, edit rng)
     } else {
-      samples.sparse_cells(size, edit rng)
+      helpers.sparse_cells(size, edit rng)
     }
   )
 }
@@ -57,14 +54,14 @@ test "one zero or negative cell that the sample missed undoes a logarithmic pict
   var cells = List.filled_by(size, i => if i % every_nth == 0 {
     F64(10).pow(6.0 * F64(i) / F64(size))
   } else {
-    F64.nan()
+    nan
   })
 
   // A positive cell can fall off the low end too.
   cells[9] = 1e-300
   expect expect_chosen_and_painted(cells).kind == :logarithmic
 
-  cells[each(0, block_size + 1, size - 1)] = each(0.0, -0.0, -5e-324, -F64.infinity())
+  cells[each(0, block_size + 1, size - 1)] = each(0.0, -0.0, -5e-324, -infinity)
   expect expect_chosen_and_painted(cells).kind == :straight
 }
 

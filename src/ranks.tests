@@ -1,9 +1,9 @@
 import random
-import ./samples
+import /test/helpers
 
 // Returns finite values, which may have many ties, and may be in order.
 fn any_values(edit rng: random.Rng) -> List<F64> {
-  pool = samples.any_cells(1 + rng.below(1 << rng.below(10)), edit rng).filter(x => x.is_finite())
+  pool = helpers.any_cells(1 + rng.below(1 << rng.below(10)), edit rng).filter(x => x.is_finite())
     + [1.0]
   values = List.filled_by(1 + rng.below(1 << rng.below(10)), _ => pool[rng.below(pool.size)])
   if rng.chance(0.3) { values.sorted() } else { values }

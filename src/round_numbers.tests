@@ -1,5 +1,5 @@
 import random
-import ./samples
+import /test/helpers
 
 fn even(low: F64, high: F64) -> Text { evenly_spaced(low, high).map(x => "{x}").join(" ") }
 fn logs(low: F64, high: F64) -> Text { log_spaced(low, high).map(x => "{x}").join(" ") }
@@ -40,7 +40,7 @@ fn digits_of(number: F64) -> Int { (number.decimal_digits() else panic("finite")
 test "evenly spaced numbers span any range" (seed: u32) {
   var rng = random.new(seed)
   for _ in 0..50 {
-    (low, high) = samples.any_range(edit rng)
+    (low, high) = helpers.any_range(edit rng)
     expect_to_span(evenly_spaced(low, high), low, high)
   }
 }
@@ -61,7 +61,7 @@ test "their step is 1, 2 or 5 times a power of ten" (a: i16, b: i16, power: i8) 
 test "log spaced numbers span any positive range, and are round" (seed: u32) {
   var rng = random.new(seed)
   for _ in 0..50 {
-    (low, high) = samples.any_positive_range(edit rng)
+    (low, high) = helpers.any_positive_range(edit rng)
     numbers = log_spaced(low, high)
     expect_to_span(numbers, low, high)
     for number in numbers {

@@ -1,6 +1,6 @@
 import random
-import ./samples
 import ./scale { Kind }
+import /test/helpers { infinity, nan }
 
 fn ruler_of(kind: Kind, low: F64, high: F64, top: Level = 1000) -> Ruler {
   Ruler.new(Scale.covering(kind, low, high), top)
@@ -25,8 +25,8 @@ test "the very next float past an end is off it" {
   ruler = ruler_of(each(Kind.all), 0.1, 0.5)
   expect ruler.place(ruler.low.nextafter(-1.0)) == :below
   expect ruler.place(ruler.high.nextafter(1.0)) == :above
-  expect ruler.place(-F64.infinity()) == :below and ruler.place(F64.infinity()) == :above
-  expect ruler.place(F64.nan()) == :missing
+  expect ruler.place(-infinity) == :below and ruler.place(infinity) == :above
+  expect ruler.place(nan) == :missing
 }
 
 test "zero and negative values are below a logarithmic scale" {
@@ -35,7 +35,7 @@ test "zero and negative values are below a logarithmic scale" {
 
 test "both zeros are in the exact middle of a two-sided scale" (seed: u32) {
   var rng = random.new(seed)
-  (low, high) = samples.any_range(edit rng)
+  (low, high) = helpers.any_range(edit rng)
   top = rng.below(16) * 256
   ruler = ruler_of(:two_sided, low, high, top)
   expect ruler.level(0.0) == top / 2 and ruler.level(-0.0) == top / 2
@@ -58,17 +58,17 @@ test "the logarithm never falls, and is close to the real one, for every fractio
 test "levels rise with values, and follow the textbook formula, on any scale" (seed: u32) {
   var rng = random.new(seed)
   for _ in 0..10 {
-    scale = samples.any_scale(edit rng)
+    scale = helpers.any_scale(edit rng)
     top = rng.below(16) * 256
     ruler = Ruler.new(scale, top)
     expect ruler.level(scale.low) == 0 and ruler.level(scale.high) == top
 
-    values = List.filled_by(40, _ => samples.any_inside(scale, edit rng)).sorted()
+    values = List.filled_by(40, _ => helpers.any_inside(scale, edit rng)).sorted()
     expect values.map(value => ruler.level(value)).is_sorted()
     for value in values {
       // Rounding to a level accounts for a half. The rest is for the logarithm's error.
       slack = if scale.kind is :logarithmic { 0.75 } else { 0.500_001 }
-      expect (F64(ruler.level(value)) - samples.fraction(scale, value) * F64(top)).abs() <= slack
+      expect (F64(ruler.level(value)) - helpers.fraction(scale, value) * F64(top)).abs() <= slack
     }
   }
 }

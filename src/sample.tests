@@ -1,11 +1,9 @@
 import ./plain_sample
-import ./samples
 import ./sparse
-
-const nan = F64.nan()
+import /test/helpers { infinity, nan }
 
 test "a small grid's sample is all of its finite values" {
-  expect take_from([3.0, nan, -1.0, F64.infinity(), 2.0])
+  expect take_from([3.0, nan, -1.0, infinity, 2.0])
     == Sample { background: none, values: [3.0, -1.0, 2.0] }
   expect take_from(List.filled_by(4096, i => i)).values == List.filled_by(4096, i => F64(i))
   expect take_from(List<F64>()) == Sample { background: none, values: [] }
@@ -87,7 +85,7 @@ fn expect_plain_sample<N: Number>(cells: [N]) {
 
 test "the sample is the one that plain loops take" (seed: u32) {
   var rng = random.new(seed)
-  cells = samples.sparse_cells(rng.below([300, 6000, 3 * block_size][rng.below(3)]), edit rng)
+  cells = helpers.sparse_cells(rng.below([300, 6000, 3 * block_size][rng.below(3)]), edit rng)
   expect_plain_sample(cells)
   expect_plain_sample(cells.map(cell => F32(cell)))
   expect_plain_sample(cells.map(cell => u16(cell.to_int_clamped(0, 999))))

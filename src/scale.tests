@@ -1,5 +1,5 @@
 import random
-import ./samples
+import /test/helpers { infinity, nan }
 
 fn ends(kind: Kind, low: F64, high: F64) -> (F64, F64) {
   scale = Scale.covering(kind, low, high)
@@ -15,7 +15,7 @@ test "a scale's ends move outward to round numbers" {
 
 test "a two-sided scale has zero in its middle" (seed: u32) {
   var rng = random.new(seed)
-  (low, high) = samples.any_range(edit rng)
+  (low, high) = helpers.any_range(edit rng)
   scale = Scale.covering(:two_sided, low, high)
   expect scale.low <= low and high <= scale.high and scale.numbers.has(0.0)
   expect scale.numbers.reversed() == scale.numbers.map(number => -number)
@@ -35,7 +35,7 @@ test "any two of the floats at F64's limits are covered" {
 }
 
 test "a range that's empty, backward or not finite is refused" {
-  (low, high) = each((1.0, 1.0), (2.0, 1.0), (1.0, F64.infinity()), (F64.nan(), 1.0))
+  (low, high) = each((1.0, 1.0), (2.0, 1.0), (1.0, infinity), (nan, 1.0))
   expect Scale.covering(each(Kind.all), low, high) fails BadRange { .. }
 }
 

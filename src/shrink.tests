@@ -1,7 +1,7 @@
 import random { Rng }
 import ./axis { Span }
 import ./plain_view
-import ./samples
+import /test/helpers { nan }
 
 fn any_axis(size: Size, edit rng: Rng) -> Axis {
   start = if rng.chance(0.5) { 0 } else { rng.below(size) }
@@ -33,8 +33,8 @@ fn expect_plain_answer(grid: Grid<F64>, across: Axis, down: Axis, summary: Summa
 test "each value is the summary of its pixel's cells, and each cell is counted once" (seed: u32) {
   var rng = random.new(seed)
   (width, height) = (1 + rng.below(70), 1 + rng.below(20))
-  scale = samples.any_scale(edit rng)
-  cells = samples.cells_for(scale, width * height, edit rng)
+  scale = helpers.any_scale(edit rng)
+  cells = helpers.cells_for(scale, width * height, edit rng)
   (across, down) = (any_axis(width, edit rng), any_axis(height, edit rng))
   expect_plain_answer(Grid { cells, width, height }, across, down, Summary.all[rng.below(3)], scale)
 }
@@ -55,8 +55,7 @@ test "every way of cutting a grid into tiles gives the plain answer" {
   )
 
   var rng = random.new(width)
-  cells =
-    List.filled_by(width * height, _ => if rng.chance(0.1) { F64.nan() } else { rng.normal() })
+  cells = List.filled_by(width * height, _ => if rng.chance(0.1) { nan } else { rng.normal() })
   expect_plain_answer(
     Grid { cells, width, height },
     Axis { span: Span { start: 0, end: width }, pixels: across },
@@ -70,8 +69,8 @@ test "a line of any length gives the plain answer, across or down" (seed: u32) {
   var rng = random.new(seed)
   size = 1 + rng.below(300)
   (width, height) = if rng.chance(0.5) { (size, 1) } else { (1, size) }
-  scale = samples.any_scale(edit rng)
-  cells = samples.cells_for(scale, size, edit rng)
+  scale = helpers.any_scale(edit rng)
+  cells = helpers.cells_for(scale, size, edit rng)
   (across, down) = (any_axis(width, edit rng), any_axis(height, edit rng))
   expect_plain_answer(Grid { cells, width, height }, across, down, Summary.all[rng.below(3)], scale)
 }

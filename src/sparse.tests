@@ -1,11 +1,9 @@
 import random
-import ./samples
-
-const nan = F64.nan()
+import /test/helpers { infinity, nan }
 
 test "a block is complete unless it has an infinity, or a NaN on a background" {
   var cells = List.filled(2 * block_size + 3, 7.0)
-  (cells[5], cells[block_size], cells[2 * block_size + 2]) = (1.0, each(nan, F64.infinity()), 2.0)
+  (cells[5], cells[block_size], cells[2 * block_size + 2]) = (1.0, each(nan, infinity), 2.0)
   expect index_of(cells, 7.0).blocks == [
     Block { offsets: [5], cells: [1.0], is_complete: true },
     Block { offsets: [], cells: [], is_complete: false },
@@ -25,7 +23,7 @@ test "every cell of a block can be listed" {
 
 test "a block lists what a plain loop would" (seed: u32) {
   var rng = random.new(seed)
-  cells = samples.sparse_cells(1 + rng.below(1000), edit rng)
+  cells = helpers.sparse_cells(1 + rng.below(1000), edit rng)
   common = if cells[0].is_finite() { cells[0] } else { nan }
   block = index_block(cells, if common.is_nan() { none } else { common })
 

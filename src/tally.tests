@@ -1,5 +1,5 @@
-const nan = F64.nan()
-const infinity = F64.infinity()
+import /test/helpers { infinity, nan }
+
 const largest = F64.max_value()
 
 fn value_of(summary: Summary, row: [F64]) -> F64 {

@@ -1,16 +1,11 @@
-import colors
 import random
-import ./samples
 import ./scale { Kind }
+import /test/helpers { any_color, nan }
 
 // One palette of each size, in random colors that aren't all opaque.
 const palettes = List.filled_by(16, i => {
   var rng = random.new(i)
-  stops = List.filled_by(i + 1, _ => {
-    bytes = rng.bytes(4)
-    colors.rgb(bytes[0], bytes[1], bytes[2]).with_alpha(bytes[3])
-  })
-
+  stops = List.filled_by(i + 1, _ => any_color(edit rng))
   Palette.new(stops) catch _ { panic("1 to 16 colors") }
 })
 
@@ -23,8 +18,8 @@ fn expect_plain_answer<N: Number>(cells: [N], scale: Scale, palette: Palette) {
 
 test "vector code gives the plain answer on any scale" (seed: u32) {
   var rng = random.new(seed)
-  scale = samples.any_scale(edit rng)
-  cells = samples.cells_for(scale, rng.below(200), edit rng)
+  scale = helpers.any_scale(edit rng)
+  cells = helpers.cells_for(scale, rng.below(200), edit rng)
   expect_plain_answer(cells, scale, palettes[rng.below(16)])
 }
 
@@ -32,7 +27,7 @@ test "vector code gives the plain answer around the ends of a row and a block" {
   var rng = random.new(1)
   scale = Scale.covering(each(Kind.all), 0.5, 700.0)
   size = each(0, lanes, block_size, 2 * block_size + lanes) + each(0, 1, lanes - 1)
-  expect_plain_answer(samples.cells_for(scale, size, edit rng), scale, palettes[15])
+  expect_plain_answer(helpers.cells_for(scale, size, edit rng), scale, palettes[15])
 }
 
 test "vector code gives the plain answer for every level of every size of palette" {
@@ -57,13 +52,12 @@ test "a whole block of one mark is counted" {
   size = block_size + 5000
   var rgba = List.filled(size * 4, u8(0))
   scale = Scale.covering(each(Kind.all), 1.0, 2.0)
-  expect paint(List.filled(size, F64.nan()), scale, palettes[1], edit rgba)
-    == Counts { missing: size }
+  expect paint(List.filled(size, nan), scale, palettes[1], edit rgba) == Counts { missing: size }
 }
 
 test "equal values get identical colors in every lane" {
   scale = Scale.covering(each(Kind.all), 0.001, 7.0)
-  (a, b) = each((0.0, -0.0), (0.1, 0.1), (F64.nan(), F64.from_bits(0xfff0_0000_0000_0001)))
+  (a, b) = each((0.0, -0.0), (0.1, 0.1), (nan, F64.from_bits(0xfff0_0000_0000_0001)))
   cells = List.filled_by(block_size + lanes + 7, i => if i % 3 == 0 { a } else { b })
   var rgba = List.filled(cells.size * 4, u8(0))
   _ = paint(cells, scale, palettes[15], edit rgba)

@@ -1,15 +1,13 @@
 // Views, as a caller sees them.
 
 import colors
-import heatmap { BadShape, BadSize, BadWindow, Counts, Legend, Scale, Summary, View, Window, view }
+import heatmap {
+  BadShape, BadSize, BadWindow, Counts, Legend, Palette, Scale, Summary, View, Window, view,
+}
 import random
 import /src/plain_view
-import /src/samples
+import /test/helpers { grays, in_words, infinity, nan, navy_to_yellow, sunset, white }
 
-const nan = F64.nan()
-const infinity = F64.infinity()
-const grays = samples.palette_of("black white")
-const sunset = samples.palette_of(samples.sunset)
 const eight = [1, 2, 3, 4, 5, 6, 7, 8]
 const patchy = [nan, nan, nan, 4.0, -5.0, 6.0, 2.0, 99.0]
 
@@ -30,10 +28,6 @@ fn shown(panel: View) -> Text {
   rows.join(" / ")
 }
 
-fn scale_of(panel: View) -> Text {
-  "{panel.legend.scale.kind.name} from {panel.legend.scale.low} to {panel.legend.scale.high}"
-}
-
 test "a pixel shows the summary of its cells, whether they're floats or whole numbers" {
   (summary, expected) =
     each((Summary.highest, "6 8"), (Summary.lowest, "1 3"), (Summary.mean, "3.5 5.5"))
@@ -44,7 +38,7 @@ test "a pixel shows the summary of its cells, whether they're floats or whole nu
   }
 
   expect shown(panel) == expected
-  expect scale_of(panel) == "straight from 1 to 8"
+  expect in_words(panel.legend.scale) == "straight 1 8"
 }
 
 test "a view may shrink one way and enlarge the other" {
@@ -79,7 +73,7 @@ test "a pixel is marked for its own value, and the counts are of cells" {
 
 test "a mean doesn't round past its cells, or overflow" {
   tenths = view([0.1, 0.1, 0.1], 3, 1, grays, 1, 1, :mean, Scale.covering(:straight, 0.0, 0.1))
-  expect shown(tenths) == "0.1" and tenths.picture.pixel(0, 0) == colors.rgb(255, 255, 255)
+  expect shown(tenths) == "0.1" and tenths.picture.pixel(0, 0) == white
   expect shown(view([1e308, 1.5e308], 2, 1, grays, 1, 1, :mean)) == "1.25e+308"
   expect shown(view([u16(65535), u16(65534)], 2, 1, grays, 1, 1, :mean)) == "65534.5"
 }
@@ -95,7 +89,7 @@ test "a window has its own cells and counts, on the whole grid's scale" {
   summary = each(Summary.all)
   window = Window { left: 1, top: 1, width: 3, height: 1 }
   panel = view(eight, 4, 2, grays, 3, 1, summary, window: window)
-  expect shown(panel) == "6 7 8" and scale_of(panel) == "straight from 1 to 8"
+  expect shown(panel) == "6 7 8" and in_words(panel.legend.scale) == "straight 1 8"
   expect panel.tooltip(0, 0)?.cells == Window { left: 1, top: 1, width: 1, height: 1 }
 
   scale = Scale.covering(:straight, 0.0, 10.0)
@@ -108,17 +102,17 @@ test "a window has its own cells and counts, on the whole grid's scale" {
 
 test "the mean is the ordinary one on a logarithmic scale, which a zero anywhere rules out" {
   panel = view([1, 10, 100, 1000], 4, 1, grays, 2, 1, :mean)
-  expect shown(panel) == "5.5 550" and scale_of(panel) == "logarithmic from 1 to 1000"
+  expect shown(panel) == "5.5 550" and in_words(panel.legend.scale) == "logarithmic 1 1000"
 
   window = each(none, Window { left: 1, top: 0, width: 4, height: 1 })
-  expect scale_of(view([0, 1, 10, 100, 1000], 5, 1, grays, 2, 1, :mean, window: window))
-    == "straight from 0 to 1000"
+  with_zero = view([0, 1, 10, 100, 1000], 5, 1, grays, 2, 1, :mean, window: window)
+  expect in_words(with_zero.legend.scale) == "straight 0 1000"
 }
 
 test "on a given logarithmic scale, a pixel of zero or less is marked below" {
   (summary, values, last) =
     each((Summary.highest, "0 100", "#ffff00"), (Summary.mean, "-2.5 55", "#dede11"))
-  (palette, scale) = (samples.palette_of("navy yellow"), Scale.covering(:logarithmic, 1.0, 100.0))
+  (palette, scale) = (Palette.new(navy_to_yellow), Scale.covering(:logarithmic, 1.0, 100.0))
   panel = view([0, -5, 10, 100], 4, 1, palette, 2, 1, summary, scale)
   expect shown(panel) == values and panel.counts == Counts { below: 2 }
   expect "{panel.picture.pixel(0, 0)} {panel.picture.pixel(1, 0)}" == "#3300cc {last}"
@@ -219,7 +213,7 @@ fn is_same(a: Legend, b: Legend) -> Bool { a.scale.kind == b.scale.kind and a.ti
 test "any view shows what the plain model does" (seed: u32) {
   var rng = random.new(seed)
   (width, height) = (1 + rng.below(30), 1 + rng.below(12))
-  cells = samples.any_cells(width * height, edit rng)
+  cells = helpers.any_cells(width * height, edit rng)
   (left, top) = (rng.below(width), rng.below(height))
   window = Window {
     left,
@@ -230,7 +224,7 @@ test "any view shows what the plain model does" (seed: u32) {
 
   (across, down) = (1 + rng.below(2 * window.width), 1 + rng.below(2 * window.height))
   summary = Summary.all[rng.below(3)]
-  given = if rng.chance(0.5) { samples.any_scale(edit rng) } else { none }
+  given = if rng.chance(0.5) { helpers.any_scale(edit rng) } else { none }
   panel = view(cells, width, height, sunset, across, down, summary, given, window)
 
   expect (panel.picture.width, panel.picture.height) == (across, down)
@@ -265,12 +259,12 @@ test "a whole grid at its own size is what colorize makes of it" (seed: u32) {
   var rng = random.new(seed)
   (width, height) = (1 + rng.below([40, 700][rng.below(2)]), 1 + rng.below(9))
   cells = if rng.chance(0.5) {
-    samples.any_cells(width * height, edit rng)
+    helpers.any_cells(width * height, edit rng)
   } else {
-    samples.sparse_cells(width * height, edit rng)
+    helpers.sparse_cells(width * height, edit rng)
   }
 
-  given = if rng.chance(0.3) { samples.any_scale(edit rng) } else { none }
+  given = if rng.chance(0.3) { helpers.any_scale(edit rng) } else { none }
   map = heatmap.colorize(cells, width, height, sunset, given)
   for summary in Summary.all {
     panel = view(cells, width, height, sunset, width, height, summary, given)

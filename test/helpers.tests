@@ -1,9 +1,24 @@
-// Palettes and grids that several modules' tests share.
+// The values, palettes and random inputs that several files' tests share.
 
 import colors { Color }
 import random { Rng }
-import ./palette { Palette }
-import ./scale { Kind, Scale }
+import /src/palette { Palette }
+import /src/scale { Kind, Scale }
+
+pub const nan = F64.nan()
+pub const infinity = F64.infinity()
+
+pub const black = colors.rgb(0, 0, 0)
+pub const white = colors.rgb(255, 255, 255)
+pub const red = colors.rgb(255, 0, 0)
+pub const clear = colors.rgb(0, 0, 0).with_alpha(0)
+
+pub const navy_to_yellow = parse_colors("navy yellow")
+pub const sunset_colors = "#000004 #51127c #b73779 #fc8961 #fcfdbf"
+pub const cool_to_warm_colors = "#2166ac #92c5de #f7f7f7 #f4a582 #b2182b"
+
+pub const grays = palette_of("black white")
+pub const sunset = palette_of(sunset_colors)
 
 pub fn parse_colors(names: Str) -> List<Color> {
   names.words().map(name => colors.parse(name) else panic("a color"))
@@ -13,8 +28,13 @@ pub fn palette_of(names: Str) -> Palette {
   Palette.new(parse_colors(names)) catch _ { panic("1 to 16 colors") }
 }
 
-pub const sunset = "#000004 #51127c #b73779 #fc8961 #fcfdbf"
-pub const cool_to_warm = "#2166ac #92c5de #f7f7f7 #f4a582 #b2182b"
+pub fn in_words(scale: Scale) -> Text { "{scale.kind.name} {scale.low} {scale.high}" }
+
+// Returns a color that's as likely to be clear, translucent or opaque.
+pub fn any_color(edit rng: Rng) -> Color {
+  bytes = rng.bytes(4)
+  colors.rgb(bytes[0], bytes[1], bytes[2]).with_alpha([0, bytes[3], 255][rng.below(3)])
+}
 
 // Returns a positive number that's ordinary, of any size, or near one of F64's limits.
 pub fn any_positive(edit rng: Rng) -> F64 {
@@ -78,9 +98,8 @@ pub fn any_cells(size: Size, edit rng: Rng) -> List<F64> {
 }
 
 pub fn cells_for(scale: Scale, size: Size, edit rng: Rng) -> List<F64> {
-  infinity = F64.infinity()
   odd = [
-    F64.nan(),
+    nan,
     0.0,
     -0.0,
     infinity,
@@ -104,7 +123,7 @@ pub fn cells_for(scale: Scale, size: Size, edit rng: Rng) -> List<F64> {
 // patches, and some grids have a patch of a second common value.
 pub fn sparse_cells(size: Size, edit rng: Rng) -> List<F64> {
   rare = any_cells(200, edit rng)
-  commons = [F64.nan(), F64.nan(), 0.0, -0.0, F64.infinity(), rare[0]]
+  commons = [nan, nan, 0.0, -0.0, infinity, rare[0]]
   (common, other) = (commons[rng.below(commons.size)], commons[rng.below(commons.size)])
   share = [0.0, 0.001, 0.02, 0.06, 0.3][rng.below(5)]
   var cells =
@@ -138,7 +157,7 @@ pub fn faint_cells(size: Size, edit rng: Rng) -> List<F64> {
     top * if rng.chance(faint_share) { F64(10).pow(-powers * rng.float()) } else { rng.float() }
   })
 
-  odd = [0.0, -0.0, top, top * 1e-20, top * 1e6, -5e-324, -top, F64.nan(), -F64.infinity()]
+  odd = [0.0, -0.0, top, top * 1e-20, top * 1e6, -5e-324, -top, nan, -infinity]
   for value in rng.sample(odd, rng.below(4)) {
     share = [0.003, 0.02, 0.7][rng.below(3)]
     for edit cell in cells {
