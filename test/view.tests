@@ -5,8 +5,8 @@ import heatmap {
   BadShape, BadSize, BadWindow, Counts, Legend, Palette, Scale, Summary, View, Window, view,
 }
 import random
+import ./helpers { grays, in_words, infinity, nan, navy_to_yellow, sunset, white }
 import /src/plain_view
-import /test/helpers { grays, in_words, infinity, nan, navy_to_yellow, sunset, white }
 
 const eight = [1, 2, 3, 4, 5, 6, 7, 8]
 const patchy = [nan, nan, nan, 4.0, -5.0, 6.0, 2.0, 99.0]

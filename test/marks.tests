@@ -3,7 +3,7 @@
 import colors { Color }
 import heatmap { BadMark, BadPalette, Counts, Legend, Palette, Picture, Scale, Summary, colorize }
 import random
-import /test/helpers {
+import ./helpers {
   black, clear, infinity, nan, navy_to_yellow, palette_of, parse_colors, red, white,
 }
 

@@ -1,6 +1,9 @@
+// Coloring and painting grids, as a caller sees it.
+
 import colors
+import heatmap { BadShape, Counts, Scale, choose_scale, colorize, paint }
 import random
-import /test/helpers { grays, in_words, infinity, nan, palette_of, sunset, white }
+import ./helpers { grays, in_words, infinity, nan, palette_of, sunset, white }
 
 test "a grid becomes a picture of RGBA bytes, row after row" {
   map = colorize([0, 25, 50, 75, 100, 0], 3, 2, palette_of("#000 #ff800040"))
