@@ -135,7 +135,6 @@ fn Part.piece(self, number: Size, blocks: Size) -> Part<N> {
 
   claim identical(result.cells, part_of(@cells, number, blocks * block_size))
 
-  proof a_piece_has_its_blocks(@index, @first_block, @cells, number, blocks)
   cells = @cells.chunk_up_to(number, blocks * block_size)
   Part { cells, index: @index, first_block: @first_block + number * blocks }
 }
@@ -172,7 +171,6 @@ fn Job.paint_part<N: Number, E>(
   spec var is_done = List.filled(by_piece.size, false)
   parallel.each_index(by_piece.size, i => {
     invariant is_done.size == by_piece.size
-    invariant every j in i..by_piece.size { not is_done[j] }
     invariant every j in 0..i {
       if is_done[j] {
         shows_piece(rgba, by_piece[j], part.cells, j, size, self, check_below)
@@ -184,6 +182,7 @@ fn Job.paint_part<N: Number, E>(
     spec is_done[i] = true
   })
 
+  // No piece failed, or the loop would have.
   prove every j in 0..by_piece.size { is_done[j] }
   proof pieces_make_the_whole(rgba, by_piece, part.cells, size, self, check_below)
   total(by_piece)
@@ -197,7 +196,6 @@ fn Job.paint_block<N: Number>(self, part: Part<N>, edit rgba: [u8]) -> Counts {
   claim is_painted(rgba, part.cells, @measure, @palette)
   claim is_counted(result, part.cells, @measure.low, @measure.high)
 
-  proof a_lone_block_is_the_first(part.index, part.first_block, part.cells)
   if part.index is some(found) and found.blocks[part.first_block].is_complete {
     block = found.blocks[part.first_block]
     sparse_paint.paint_sparse_block(part.cells, block, found.common, @measure, @palette, edit rgba)

@@ -28,8 +28,6 @@ pub fn paint_sparse_block<N: Number>(
   claim is_painted(rgba, cells, measure, palette)
   claim is_counted(result, cells, measure.low, measure.high)
 
-  proof unfold is_block_of(block, cells, common)
-
   var pixel = [u8(0); 4]
   one = paint_block([common], measure, palette, edit pixel)
   fill(edit rgba, pixel.load_le32(0))

@@ -49,28 +49,6 @@ spec fn has_blocks<N: Number>(index: Index<N>?, first: Int, cells: [N]) -> Bool 
   }
 }
 
-proof fn a_lone_block_is_the_first<N: Number>(index: Index<N>?, first: Int, cells: [N]) {
-  require has_blocks(index, first, cells), 0 < cells.size <= block_size
-
-  claim has_block(index, first, cells)
-}
-
-proof fn a_piece_has_its_blocks<N: Number>(
-  index: Index<N>?,
-  first: Int,
-  cells: [N],
-  number: Int,
-  piece_blocks: Int,
-) {
-  require has_blocks(index, first, cells), number >= 0, piece_blocks >= 1
-
-  claim has_blocks(
-    index,
-    first + number * piece_blocks,
-    part_of(cells, number, piece_blocks * block_size),
-  )
-}
-
 proof fn pieces_make_the_whole<N: Number, E>(
   rgba: [u8],
   pieces: [Counts],

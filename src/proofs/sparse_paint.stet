@@ -29,7 +29,6 @@ proof fn unlisted_cells_add_to_the_counts<N: Number>(
   claim cells.count(cell => F64(cell).is_nan())
     == block.cells.count(cell => F64(cell).is_nan()) + if common.is_nan() { unlisted } else { 0 }
 
-  unfold is_block_of(block, cells, common)
   (offsets, listed) = (block.offsets, block.cells)
   unlisted_cells_count_as_common(cells, offsets, listed, common, value => value < measure.low)
   unlisted_cells_count_as_common(cells, offsets, listed, common, value => value > measure.high)

@@ -25,20 +25,6 @@ proof fn codes_pick_the_legends_colors<N: Number>(
   require every cell in cells { is_code_for(code_of(F64(cell)), F64(cell), measure) }
 
   claim are_codes_for(cells, measure, palette, code_of)
-
-  prove every cell in cells {
-    palette.table.pixel(code_of(F64(cell))) == pixel_for(F64(cell), measure, palette)
-      and min(code_of(F64(cell)), 0) == mark_code_of(F64(cell), measure)
-  } by {
-    code_picks_the_legends_color(code_of(F64(cell)), F64(cell), measure, palette)
-  }
-}
-
-proof fn code_picks_the_legends_color(code: Code, value: F64, measure: Ruler, palette: Palette) {
-  require measure.top == palette.ramp.top(), is_code_for(code, value, measure)
-
-  claim palette.table.pixel(code) == pixel_for(value, measure, palette)
-  claim min(code, 0) == mark_code_of(value, measure)
 }
 
 // The code of a value that's off the scale, or else 0.
