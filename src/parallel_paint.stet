@@ -93,7 +93,8 @@ fn paint_if_positive<N: Number>(
 
 type NotPositive {}
 
-// The prover can't follow a check that returns nothing, so this returns its value.
+// A zero or a negative number is below any logarithmic scale, so this check sees them all. It
+// returns its value, since the prover can't follow a check that returns nothing.
 inline fn positive(value: F64) -> F64 fails NotPositive {
   if value <= 0.0 { fail NotPositive {} }
   value
@@ -142,25 +143,25 @@ fn Part.piece(self, number: Size, blocks: Size) -> Part<N> {
 // Shares a part among the threads, in pieces of this many blocks. A piece of several blocks is a
 // band, and is shared again a block at a time.
 //
-// `check_below` is given each value that's below the scale. It hands the value back, or fails to
-// stop the painting. With a check that can't fail, the painting can't either.
+// `check` is given each value of any block that has a cell below the scale. It hands the value
+// back, or fails to stop the painting. With a check that can't fail, the painting can't either.
 fn Job.paint_part<N: Number, E>(
   self,
   part: Part<N>,
   edit rgba: [u8],
   piece_blocks: Size,
-  check_below: pure fn(F64) -> F64 fails E,
+  check: pure fn(F64) -> F64 fails E,
 ) -> Counts fails E {
   require rgba.size == part.cells.size * 4, piece_blocks >= 1
   decreases piece_blocks + Int(part.cells.size > block_size)
 
-  claim if succeeds { shows(rgba, result, part.cells, self, check_below) }
+  claim if succeeds { shows(rgba, result, part.cells, self, check) }
 
   if 0 < part.cells.size <= block_size {
     counts = @paint_block(part, edit rgba)
 
     // The cells are still in the cache. Most blocks have none below the scale, and aren't searched.
-    if counts.below > 0 { check_cells_below(part.cells, @measure.low, check_below) }
+    if counts.below > 0 { check_each(part.cells, check) }
     return counts
   }
 
@@ -173,18 +174,18 @@ fn Job.paint_part<N: Number, E>(
     invariant is_done.size == by_piece.size
     invariant every j in 0..i {
       if is_done[j] {
-        shows_piece(rgba, by_piece[j], part.cells, j, size, self, check_below)
+        shows_piece(rgba, by_piece[j], part.cells, j, size, self, check)
       }
     }
 
     edit piece_rgba = rgba.chunk_up_to(i, size * 4)
-    by_piece[i] = @paint_part(part.piece(i, piece_blocks), edit piece_rgba, 1, check_below)
+    by_piece[i] = @paint_part(part.piece(i, piece_blocks), edit piece_rgba, 1, check)
     spec is_done[i] = true
   })
 
   // No piece failed, or the loop would have.
   prove every j in 0..by_piece.size { is_done[j] }
-  proof pieces_make_the_whole(rgba, by_piece, part.cells, size, self, check_below)
+  proof pieces_make_the_whole(rgba, by_piece, part.cells, size, self, check)
   total(by_piece)
 }
 
@@ -204,11 +205,8 @@ fn Job.paint_block<N: Number>(self, part: Part<N>, edit rgba: [u8]) -> Counts {
   }
 }
 
-simd fn check_cells_below<N: Number, E>(cells: [N], low: F64, check: pure fn(F64) -> F64 fails E)
-    fails E {
-  claim succeeds == every cell in cells { passes(F64(cell), low, check) }
+simd fn check_each<N: Number, E>(cells: [N], check: pure fn(F64) -> F64 fails E) fails E {
+  claim succeeds == every cell in cells { check(F64(cell)) succeeds }
 
-  for cell in cells {
-    if F64(cell) < low { _ = check(F64(cell)) }
-  }
+  for cell in cells { _ = check(F64(cell)) }
 }

@@ -29,7 +29,7 @@ spec fn shows_piece<N: Number, E>(
   shows(part_of(rgba, number, size * 4), counts, part_of(cells, number, size), job, check)
 }
 
-// Only a value that's below the scale is checked.
+// Only a value that's below the scale is sure to be checked.
 spec fn passes<E>(value: F64, low: F64, check: pure fn(F64) -> F64 fails E) -> Bool {
   not value < low or check(value) succeeds
 }
